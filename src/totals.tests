@@ -1,0 +1,28 @@
+fn printed_grade(length: Millimetres, sound_pieces: Millimetres) -> Text? {
+  Totals.of_run(length, sound_pieces).grade()?.text()
+}
+
+test printed_grade {
+  1000, 0    => "0.0"
+  1000, 1000 => "100.0"
+  3000, 1000 => "33.3"
+  3000, 2000 => "66.7"
+  2000, 101  => "5.1"
+  0, 0       => none
+}
+
+test "a long run weighs more than a short one" {
+  both = Totals.of_run(3000, 3000).plus(Totals.of_run(1000, 0))
+  expect both == Totals { sound: 3000, length: 4000, runs: 2 }
+  expect both?.grade() == 75.0
+}
+
+test "sound length stops at the domain's length of the run" {
+  expect Totals.of_run(900, 1000) == Totals { sound: 900, length: 900, excess: 100, runs: 1 }
+}
+
+test "the largest totals have a grade, and can't grow" {
+  largest = Totals.of_run(Int.max_value(), Int.max_value())
+  expect largest.grade() == 100.0
+  expect largest.plus(Totals.of_run(1, 0)) is none
+}
