@@ -1,0 +1,30 @@
+// Reads the file that gives each hole's domain intervals.
+import csv
+import ./sheet { Name }
+import ./split { DomainId, Interval, Intervals }
+import ./totals { Millimetres }
+
+data Row { hole: Name, from_mm: Millimetres, to_mm: Millimetres, domain: Name }
+
+Row is csv.Csv
+
+// A name is the same domain in every hole. An interval's `domain` is a position in `names`.
+pub type Domains { pub readonly names: List<Text>, pub readonly by_hole: Map<Text, Intervals> }
+
+pub fn parse(text: Str) -> Domains {
+  var ids = Map<Text, DomainId>(), listed = Map<Text, List<Interval>>()
+  sheet.each_row<Row>(text, row => {
+    span = sheet.span_of("interval", row.from_mm, row.to_mm)
+    next_id = ids.size
+    domain = ids.get_or_insert(row.domain, next_id)
+    listed.get_or_insert(row.hole, []).push(Interval { span, domain })
+  })
+
+  var by_hole = Map<Text, Intervals>()
+  for hole, edit intervals in listed {
+    sheet.put_in_order(hole, "domain intervals", edit intervals, interval => interval.span)
+    by_hole[hole] = intervals
+  }
+
+  Domains { names: ids.keys(), by_hole }
+}
