@@ -1,0 +1,72 @@
+// Reads piece logs, which have a row for each piece, and gathers their rows into holes and runs.
+import csv
+import ./sheet { Mistake, Name }
+import ./span { Span }
+import ./split { Run }
+import ./totals { Millimetres }
+
+// A row with no piece just says that the run was drilled, as when no core came up.
+data Row {
+  hole: Name,
+  run_from_mm: Millimetres,
+  run_to_mm: Millimetres,
+  piece_from_mm: Millimetres?,
+  piece_to_mm: Millimetres?,
+}
+
+Row is csv.Csv
+
+// Each of a hole's runs with its pieces, in the order that they were read.
+pub type Hole { pub readonly name: Text, pieces_by_run: Map<Span, List<Span>> = Map() }
+
+pub fn parse(text: Str) -> List<Hole> {
+  var holes = Map<Text, Hole>()
+  sheet.each_row<Row>(text, row => {
+    run = sheet.span_of("run", row.run_from_mm, row.run_to_mm)
+    edit hole = holes.get_or_insert_by(row.hole, () => Hole { name: row.hole })
+    edit pieces = hole.pieces_by_run.get_or_insert(run, [])
+    if row.piece() is some(piece) {
+      if not run.contains(piece) {
+        fail Mistake { message: "piece {piece} isn't inside run {run}" }
+      }
+
+      pieces.push(piece)
+    }
+  })
+
+  holes.values()
+}
+
+fn Row.piece(self) -> Span? {
+  match (@piece_from_mm, @piece_to_mm) {
+    (some(from), some(to)) => sheet.span_of("piece", from, to)
+    (none, none) => none
+    else => fail Mistake { message: "a piece needs both of its depths" }
+  }
+}
+
+// Joins what several logs say of the same hole, so that nothing in two of them is counted twice.
+pub fn merge(take logs: List<List<Hole>>) -> List<Hole> {
+  var holes = Map<Text, Hole>()
+  for log in take logs {
+    for logged in log {
+      edit hole = holes.get_or_insert_by(logged.name, () => Hole { name: logged.name })
+      for run, pieces in logged.pieces_by_run {
+        hole.pieces_by_run.get_or_insert(run, []).extend(pieces)
+      }
+    }
+  }
+
+  holes.values()
+}
+
+// Returns the runs from the top down, and fails if two runs or two pieces overlap.
+pub fn Hole.runs(self) -> List<Run> {
+  var spans = @pieces_by_run.keys()
+  sheet.put_in_order(@name, "runs", edit spans, span => span)
+  spans.map(span => {
+    var pieces = copy @pieces_by_run[span]
+    sheet.put_in_order(@name, "pieces", edit pieces, piece => piece)
+    Run { span, pieces }
+  })
+}

@@ -1,0 +1,40 @@
+const header = "hole,run_from_mm,run_to_mm,piece_from_mm,piece_to_mm\n"
+
+fn describe_hole(hole: Hole) -> Text {
+  runs = hole.runs().map(run => "{run.span} [{run.pieces.map(piece => "{piece}").join(" ")}]")
+  "{hole.name}: {runs.join(", ")}"
+}
+
+// Takes each file's rows.
+fn describe(files: [Str]) -> Text {
+  merge(files.map(rows => parse(header + rows))).map(describe_hole).join("; ") catch e { e.message }
+}
+
+test "rows come in any order, and a run may have no pieces" {
+  expect describe(["A,900,1500,,\nA,0,900,500,900\nB,0,10,0,10\nA,0,900,0,500"])
+    == "A: 0-900 [0-500 500-900], 900-1500 []; B: 0-10 [0-10]"
+}
+
+test "a hole, and even a run, may go on in another file" {
+  expect describe(["A,0,900,0,500", "A,0,900,500,900\nA,900,1500,,"])
+    == "A: 0-900 [0-500 500-900], 900-1500 []"
+}
+
+test "a log that's given twice is never counted twice" {
+  expect describe(["A,0,900,0,500", "A,0,900,0,500"]) == "hole A: pieces 0-500 and 0-500 overlap"
+  expect describe(["A,0,900,,", "A,0,900,,"]) == "A: 0-900 []"
+}
+
+fn refusal(rows: Str) -> Text { describe([rows]) }
+
+test refusal {
+  "A,0,900,,\nA,899,1500,,"        => "hole A: runs 0-900 and 899-1500 overlap"
+  "A,0,900,499,600\nA,0,900,0,500" => "hole A: pieces 0-500 and 499-600 overlap"
+  "A,0,900,800,901"                => "piece 800-901 isn't inside run 0-900, on line 2"
+  "A,10,900,9,200"                 => "piece 9-200 isn't inside run 10-900, on line 2"
+  "A,900,0,,"                      => "run 900-0 doesn't end below its start, on line 2"
+  "A,0,900,5,5"                    => "piece 5-5 doesn't end below its start, on line 2"
+  "A,0,900,5,"                     => "a piece needs both of its depths, on line 2"
+  "A,0,900,,5"                     => "a piece needs both of its depths, on line 2"
+  ",0,900,,"                       => "hole: can't be blank, on line 2"
+}
