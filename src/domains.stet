@@ -1,6 +1,6 @@
 // Reads the file that gives each hole's domain intervals.
 import csv
-import ./sheet { Name }
+import ./sheet { Mistake, Name }
 import ./split { DomainId, Interval, Intervals }
 import ./totals { Millimetres }
 
@@ -10,6 +10,7 @@ Row is csv.Csv
 
 // A name is the same domain in every hole. An interval's `domain` is a position in `names`.
 pub type Domains { pub readonly names: List<Text>, pub readonly by_hole: Map<Text, Intervals> }
+  where names.size > 0
 
 pub fn parse(text: Str) -> Domains {
   var ids = Map<Text, DomainId>(), listed = Map<Text, List<Interval>>()
@@ -19,6 +20,8 @@ pub fn parse(text: Str) -> Domains {
     domain = ids.get_or_insert(row.domain, next_id)
     listed.get_or_insert(row.hole, []).push(Interval { span, domain })
   })
+
+  if ids.is_empty() { fail Mistake { message: "there are no domain intervals" } }
 
   var by_hole = Map<Text, Intervals>()
   for hole, edit intervals in listed {

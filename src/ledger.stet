@@ -21,6 +21,8 @@ pub Entry is Ledger {
 pub data TooLong {}
 
 pub fn new(domain_count: Size) -> List<Entry> {
+  require domain_count > 0
+
   List.filled_by(domain_count, _ => Entry { totals: Totals.zero() })
 }
 

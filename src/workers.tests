@@ -1,0 +1,42 @@
+// Returns each domain's sound length, total length and run count.
+fn tally_rows(intervals: Str, pieces: Str) -> List<(Int, Int, Int)> {
+  all_totals = tally(
+    domains.parse("hole,from_mm,to_mm,domain\n{intervals}"),
+    logs.parse("hole,run_from_mm,run_to_mm,piece_from_mm,piece_to_mm\n{pieces}"),
+  )
+
+  all_totals.map(totals => (Int(totals.sound), Int(totals.length), Int(totals.runs)))
+}
+
+test "the totals are the same however the workers take turns" {
+  intervals = "A,0,400,x\nA,400,2000,y\nB,0,700,y\nB,700,1000,x\nC,0,1000,x"
+  pieces = "A,0,1000,0,300\nA,0,1000,350,550\nA,1000,2000,,\nB,0,1000,800,950\nC,0,1000,0,100"
+  simulate(only: [], () => {
+    expect tally_rows(intervals, pieces) == [(550, 1700, 3), (200, 2300, 3)]
+  })
+}
+
+test "the first hole with a mistake is the one reported, whichever worker is quicker" {
+  simulate(only: [], () => {
+    expect tally_rows("A,0,1500,x", "A,0,1000,,\nA,1000,2000,,\nB,0,1000,,") fails Mistake {
+      message: "hole A: 1500-2000 of run 1000-2000 is in no domain",
+    }
+  })
+}
+
+test "a domain may have no core, but core must have a domain" {
+  expect tally_rows("A,0,10,x", "") == [(0, 0, 0)]
+  expect tally_rows("", "") fails Mistake { message: "there are no domain intervals" }
+  expect tally_rows("B,0,10,x", "A,0,10,,") fails Mistake {
+    message: "hole A has no domain intervals",
+  }
+}
+
+test "lengths that are too large to add up are refused" {
+  deepest = Int.max_value()
+  intervals = "A,0,{deepest},x\nB,0,1,x"
+  expect tally_rows(intervals, "A,0,{deepest},0,{deepest}") == [(deepest, deepest, 1)]
+  expect tally_rows(intervals, "A,0,{deepest},,\nB,0,1,,") fails Mistake {
+    message: "a domain's lengths add up to more than 9223372036854775807 mm",
+  }
+}
