@@ -23,8 +23,43 @@ pub data Gap { span: Span }
 
 // Returns a part for each domain that the run touches.
 pub fn Run.split(self, intervals: Intervals) -> Map<DomainId, Part> {
+  // No core is lost or counted twice, and nor is a sound piece.
+  claim if succeeds {
+    result.values().sum(part => part.length) == @span.to - @span.from
+  }
+
+  claim if succeeds {
+    result.values().sum(part => part.sound_pieces) == @pieces.sum(sound_length)
+  }
+
+  // Each domain gets just what lies in it, and has no part if that's nothing.
+  claim if succeeds {
+    every domain: DomainId { has_its_share(result, domain, self, intervals) }
+  }
+
+  claim if succeeds {
+    every _, part in result { part.length > 0 }
+  }
+
+  // A run is only refused if some of it really is in no domain.
+  claim if fails Gap { span: gap } {
+    @span.contains(gap) and every interval in intervals { shared_length(interval.span, gap) == 0 }
+  }
+
   var parts = Map<DomainId, Part>(), reached = @span.from
-  for interval in intervals {
+  for at, interval in intervals {
+    invariant @span.from <= reached <= @span.to
+    invariant parts.values().sum(part => part.length) == reached - @span.from
+    invariant parts.values().sum(part => part.sound_pieces)
+      == sound_between(@pieces, @span.from, reached)
+    invariant every domain: DomainId { has_its_share(parts, domain, self, intervals[..at]) }
+    invariant every _, part in parts { part.length > 0 }
+    invariant every done in intervals[..at] {
+      done.span.to <= reached or done.span.from >= @span.to or reached == @span.to
+    }
+
+    invariant reached == @span.from or (at > 0 and reached <= intervals[at - 1].span.to)
+
     if not interval.span.overlaps(@span) { continue }
     if interval.span.from > reached {
       fail Gap { span: Span { from: reached, to: interval.span.from } }
@@ -44,8 +79,46 @@ pub fn Run.split(self, intervals: Intervals) -> Map<DomainId, Part> {
 
 // A piece is judged by its whole length, since a boundary is not a break in the rock.
 fn Run.sound_pieces_in(self, interval: Span) -> Millimetres {
+  claim result == sound_between(@pieces, interval.from, interval.to)
+
   @pieces.sum(piece => {
     counts = piece.length() >= shortest_sound_piece and interval.holds_midpoint_of(piece)
     if counts { piece.length() } else { 0 }
   })
+}
+
+// The claims' terms follow. They're written from the spec, and share nothing with the code above.
+
+spec fn shared_length(a: Span, b: Span) -> Int { max(min(a.to, b.to) - max(a.from, b.from), 0) }
+
+spec fn sound_length(piece: Span) -> Int {
+  if piece.to - piece.from >= 100 { piece.to - piece.from } else { 0 }
+}
+
+// The length of the sound pieces whose midpoints are at `top` or below it, and above `bottom`.
+spec fn sound_between(pieces: [Span], top: Int, bottom: Int) -> Int {
+  pieces.sum(piece => if 2 * top <= piece.from + piece.to < 2 * bottom {
+    sound_length(piece)
+  } else {
+    0
+  })
+}
+
+spec fn has_its_share(
+  parts: Map<DomainId, Part>,
+  domain: DomainId,
+  run: Run,
+  intervals: [Interval],
+) -> Bool {
+  part = parts.get(domain) else Part {}
+  part.length == intervals.sum(each => if each.domain == domain {
+    shared_length(each.span, run.span)
+  } else {
+    0
+  })
+    and part.sound_pieces == intervals.sum(each => if each.domain == domain {
+      sound_between(run.pieces, each.span.from, each.span.to)
+    } else {
+      0
+    })
 }
