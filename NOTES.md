@@ -25,3 +25,20 @@
 4. The sound and total lengths of all the domains that a run touches change as one step.
 5. The final totals are the same whatever the number of workers.
 6. Logs that contradict themselves or the domains are refused, and no grades are printed.
+
+## Other rules
+
+- A midpoint that's exactly on a boundary belongs to the deeper domain.
+- A piece is judged by its whole length, even if a boundary crosses it.
+- A run may cross several boundaries. If it meets one domain twice, those stretches are one part.
+- Lost core inside a run counts toward total length. Depths between runs don't count at all.
+- A hole may have intervals and no log, but not a log and no intervals. A domains file with no
+  intervals is refused.
+- Rows with the same hole and run depths are one run, so repeating a run adds no length. A repeated
+  piece is refused as an overlap.
+- A depth can't be negative, and a run, a piece or an interval has to end below its start.
+- Names are compared exactly, case included, once the spaces around them are dropped.
+- Half a tenth of a percent is rounded up.
+- A domain's name that a spreadsheet would run as a formula is printed with `'` before it.
+- Only one mistake is reported in each attempt.
+- Totals that would pass 2^63 - 1 mm are refused.
