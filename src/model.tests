@@ -1,4 +1,5 @@
 // Compares the whole command with a slow model, which counts core a millimetre at a time.
+import cores
 import server/scenarios { CommandResult, run_command }
 import ./main
 
@@ -138,6 +139,10 @@ test "any number of workers matches the model" (project: Project) with scenarios
   expected = expected_result(project)
   on_disk = [("domains", files[0].bytes), ("a", files[1].bytes), ("b", files[2].bytes)]
   scenarios.run(main.main, autostart: false, files: on_disk, () => {
-    for workers in [1, 2, 4] { expect run_command("-w {workers} domains a b") == expected }
+    // A limit on cores outlasts the command in a scene, and can only fall, so the most come first.
+    for workers in [4, 2, 1] {
+      expect run_command("-w {workers} domains a b") == expected
+      expect cores.count() == workers
+    }
   })
 }
