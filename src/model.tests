@@ -1,8 +1,9 @@
-// Compares the whole command with a slow model, which counts core a millimetre at a time.
+// Compares the whole command with a slow model, which counts core a millimetre at a time, and
+// looks for contradictions by comparing every two rows.
 import cores
 import server/scenarios { CommandResult, run_command }
 import ./main
-import ./projects { Project, Range, Rock, Rows }
+import ./projects { IntervalRow, LogRow, Project, Range, Rock, Rows, Shift, Slip, SlipKind }
 
 // Returns each run once, with its hole.
 fn runs_of(rows: Rows) -> List<(Int, Range)> {
@@ -66,21 +67,142 @@ fn graded(rows: Rows) -> CommandResult {
   CommandResult { stdout, stderr }
 }
 
-// Runs the command with several numbers of workers.
+// `column` is what the names of the range's two columns start with.
+fn range_mistakes(what: Str, column: Str, range: Range) -> List<Text> {
+  var found = List<Text>()
+  if range.from < 0 { found.push("{column}from_mm: must be at least 0") }
+  if range.to < 0 { found.push("{column}to_mm: must be at least 0") }
+  if range.from >= range.to { found.push("{what} {range} doesn't end below its start") }
+  found
+}
+
+// Returns the mistakes that show in a single row.
+fn row_mistakes(rows: Rows) -> List<Text> {
+  var found = List<Text>()
+  for at, row in rows.intervals {
+    for mistake in range_mistakes("interval", "", row.range) {
+      found.push("domains: {mistake}, on line {at + 2}")
+    }
+  }
+
+  for at, LogRow { run, piece, .. } in rows.logged {
+    var in_row = range_mistakes("run", "run_", run)
+    if piece is some(range) {
+      in_row += range_mistakes("piece", "piece_", range)
+      if range.from < run.from or range.to > run.to {
+        in_row.push("piece {range} isn't inside run {run}")
+      }
+    }
+
+    for mistake in in_row {
+      found.push("{["a", "b"][at % 2]}: {mistake}, on line {at / 2 + 2}")
+    }
+  }
+
+  found
+}
+
+// Takes ranges with their holes.
+fn overlaps(what: Str, ranges: [(Int, Range)]) -> List<Text> {
+  var found = List<Text>()
+  for i, (hole, a) in ranges {
+    for j, (other_hole, b) in ranges {
+      if i != j and hole == other_hole and a.from <= b.from < min(a.to, b.to) {
+        found.push("hole H{hole}: {what} {a} and {b} overlap")
+      }
+    }
+  }
+
+  found
+}
+
+fn core_in_no_domain(rows: Rows, hole: Int, run: Range) -> List<Text> {
+  if not rows.intervals.any(row => row.hole == hole) {
+    return ["hole H{hole} has no domain intervals"]
+  }
+
+  var gaps = List<Range>()
+  for depth in run.from..run.to {
+    if rock_at(rows, hole, 2 * i128(depth)) is not none { continue }
+    if gaps.last()?.to != depth { gaps.push(Range { from: depth, to: depth }) }
+    gaps[gaps.size - 1].to += 1
+  }
+
+  gaps.map(gap => "hole H{hole}: {gap} of run {run} is in no domain")
+}
+
+// Returns every complaint that would be true of these rows.
+fn mistakes(rows: Rows) -> List<Text> {
+  if rows.intervals.is_empty() { return ["domains: there are no domain intervals"] }
+  intervals = rows.intervals.map(row => (row.hole, row.range))
+  pieces = rows.logged.filter_map(row => row.piece.map(piece => (row.hole, piece)))
+  row_mistakes(rows)
+    + overlaps("domain intervals", intervals).map(mistake => "domains: {mistake}")
+    + overlaps("runs", runs_of(rows))
+    + overlaps("pieces", pieces)
+    + runs_of(rows).flat_map(((hole, run)) => core_in_no_domain(rows, hole, run))
+}
+
+// With any number of workers, the command has to report one of the mistakes and print no grades, or
+// else, if there are no mistakes, print the model's grades.
 fn expect_same_as_model(rows: Rows) {
-  expected = graded(rows)
+  var allowed =
+    mistakes(rows).map(mistake => CommandResult { exit_code: 1, stderr: "rqd: {mistake}\n" })
+  if allowed.is_empty() { allowed.push(graded(rows)) }
+
   domains = rows.domains_file()
   logs = rows.log_files()
   on_disk = [("domains", domains.bytes), ("a", logs[0].bytes), ("b", logs[1].bytes)]
   scenarios.run(main.main, autostart: false, files: on_disk, () => {
     // A limit on cores outlasts the command in a scene, and can only fall, so the most come first.
     for workers in [4, 2, 1] {
-      expect run_command("-w {workers} domains a b") == expected
+      outcome = run_command("-w {workers} domains a b")
+      expect allowed.has(outcome)
       expect cores.count() == workers
     }
   })
 }
 
 test "any number of workers matches the model" (project: Project) with scenarios {
-  expect_same_as_model(projects.rows_of(project))
+  rows = projects.rows_of(project)
+  expect mistakes(rows) == []
+  expect_same_as_model(rows)
+}
+
+type Slips = List<Slip> where 1 <= it.size <= 3
+
+test "a project with slips is refused just if it contradicts itself" (
+  project: Project,
+  slips: Slips,
+) with scenarios {
+  var rows = projects.rows_of(project)
+  for slip in slips { rows.make(slip) }
+  expect_same_as_model(rows)
+}
+
+fn mm(from: Int, to: Int) -> Range { Range { from, to } }
+
+// It has intervals, runs and pieces that just meet, and a stretch with no core and no domain.
+fn small_project() -> Rows {
+  Rows {
+    intervals: [
+      IntervalRow { hole: 0, range: mm(0, 150), rock: :granite },
+      IntervalRow { hole: 0, range: mm(150, 400), rock: :fault },
+      IntervalRow { hole: 0, range: mm(500, 700), rock: :granite },
+      IntervalRow { hole: 1, range: mm(0, 100), rock: :basalt },
+    ],
+    logged: [
+      LogRow { hole: 0, run: mm(0, 300), piece: mm(0, 100) },
+      LogRow { hole: 0, run: mm(0, 300), piece: mm(100, 200) },
+      LogRow { hole: 0, run: mm(300, 400), piece: mm(300, 400) },
+      LogRow { hole: 0, run: mm(500, 700), piece: none },
+    ],
+  }
+}
+
+test "every single slip in a small project is judged as the model judges it" with scenarios {
+  var rows = small_project()
+  expect mistakes(rows) == []
+  rows.make(Slip { kind: each(SlipKind.all), row: u8(each(0..4)), shift: each(Shift.all) })
+  expect_same_as_model(rows)
 }

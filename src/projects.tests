@@ -111,3 +111,69 @@ pub fn Rows.log_files(self) -> List<Text> {
 
   logs
 }
+
+// A change to the rows, as someone might make by accident. It may or may not leave a contradiction.
+pub data Slip { kind: SlipKind, row: u8, shift: Shift }
+
+// A slip in a whole run is made on all of that run's rows, and any other on just one.
+pub type SlipKind =
+  | interval_from
+  | interval_to
+  | repeat_interval
+  | drop_interval
+  | intervals_hole
+  | run_from
+  | run_to
+  | whole_run_from
+  | whole_run_to
+  | piece_from
+  | piece_to
+  | repeat_logged
+  | drop_logged
+  | logged_hole
+
+pub table Shift | mm: Int {
+  far_up        | -300
+  up            | -100
+  just_up       | -1
+  just_down     | 1
+  down          | 100
+  far_down      | 300
+}
+
+pub fn Rows.make(edit self, slip: Slip) {
+  by = slip.shift.mm
+  if not @intervals.is_empty() {
+    at = slip.row % @intervals.size
+    match slip.kind {
+      :interval_from => @intervals[at].range.from += by
+      :interval_to => @intervals[at].range.to += by
+      :repeat_interval => @intervals.push(@intervals[at])
+      :drop_interval => _ = @intervals.remove(at)
+      :intervals_hole => @intervals[at].hole += by.sign()
+      else => {}
+    }
+  }
+
+  if @logged.is_empty() { return }
+  at = slip.row % @logged.size
+  LogRow { hole, run, .. } = @logged[at]
+  match slip.kind {
+    :run_from => @logged[at].run.from += by
+    :run_to => @logged[at].run.to += by
+    :whole_run_from => @move_run(hole, run, Range { ..run, from: run.from + by })
+    :whole_run_to => @move_run(hole, run, Range { ..run, to: run.to + by })
+    :piece_from => if edit @logged[at].piece is some(piece) { piece.from += by }
+    :piece_to => if edit @logged[at].piece is some(piece) { piece.to += by }
+    :repeat_logged => @logged.push(@logged[at])
+    :drop_logged => _ = @logged.remove(at)
+    :logged_hole => @logged[at].hole += by.sign()
+    else => {}
+  }
+}
+
+fn Rows.move_run(edit self, hole: Int, run: Range, moved: Range) {
+  for edit row in @logged {
+    if row.hole == hole and row.run == run { row.run = moved }
+  }
+}
