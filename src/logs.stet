@@ -1,7 +1,7 @@
 // Reads piece logs, which have a row for each piece, and gathers their rows into holes and runs.
 import csv
 import ./sheet { Mistake, Name }
-import ./span { Span }
+import ./span { Span, are_apart, are_in_order }
 import ./split { Run }
 import ./totals { Millimetres }
 
@@ -18,6 +18,9 @@ Row is csv.Csv
 
 // Each of a hole's runs with its pieces, in the order that they were read.
 pub type Hole { pub readonly name: Text, pieces_by_run: Map<Span, List<Span>> = Map() }
+  claim every run, pieces in @pieces_by_run {
+    every piece in pieces { run.from <= piece.from and piece.to <= run.to }
+  }
 
 pub fn parse(text: Str) -> List<Hole> {
   var holes = Map<Text, Hole>()
@@ -62,11 +65,37 @@ pub fn merge(take logs: List<List<Hole>>) -> List<Hole> {
 
 // Returns the runs from the top down, and fails if two runs or two pieces overlap.
 pub fn Hole.runs(self) -> List<Run> {
+  // Each run is there exactly once, with each of its pieces exactly once.
+  claim if succeeds {
+    is_permutation(result.map(run => run.span), @pieces_by_run.keys())
+  }
+
+  claim if succeeds {
+    every run in result {
+      @pieces_by_run.get(run.span) is some(logged) and is_permutation(run.pieces, logged)
+    }
+  }
+
+  // A hole is refused if it has an overlap, and only then.
+  claim succeeds
+    == (are_apart(@pieces_by_run.keys())
+      and every _, pieces in @pieces_by_run { are_apart(pieces) })
+  claim if succeeds { are_in_order(result.map(run => run.span)) }
+  claim never panics
+
   var spans = @pieces_by_run.keys()
   sheet.put_in_order(@name, "runs", edit spans, span => span)
-  spans.map(span => {
-    var pieces = copy @pieces_by_run[span]
-    sheet.put_in_order(@name, "pieces", edit pieces, piece => piece)
-    Run { span, pieces }
-  })
+  spans.map(span => @run_at(span))
+}
+
+fn Hole.run_at(self, span: Span) -> Run {
+  require @pieces_by_run.has(span)
+  claim succeeds == are_apart(@pieces_by_run[span])
+  claim if succeeds {
+    result.span == span and is_permutation(result.pieces, @pieces_by_run[span])
+  }
+
+  var pieces = copy @pieces_by_run[span]
+  sheet.put_in_order(@name, "pieces", edit pieces, piece => piece)
+  Run { span, pieces }
 }

@@ -1,6 +1,6 @@
 // What the two kinds of input file have in common. Both are CSV with a header.
 import csv
-import ./span { Span }
+import ./span { Span, are_apart, are_in_order }
 import ./totals { Millimetres }
 
 // Something that's wrong with the input, in words for whoever has to mend it.
@@ -42,6 +42,10 @@ pub fn span_of(what: Str, from: Millimetres, to: Millimetres) -> Span {
 
 // Sorts one hole's items from the top down, and refuses two that overlap. `what` is their plural.
 pub fn put_in_order<T>(hole: Str, what: Str, edit items: [T], span: fn(T) -> Span) {
+  claim is_permutation(items, old items)
+  claim succeeds == are_apart((old items).map(span))
+  claim if succeeds { are_in_order(items.map(span)) }
+
   items.sort_by(item => (span(item).from, span(item).to))
   for at in 1..items.size {
     upper = span(items[at - 1])

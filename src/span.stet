@@ -21,3 +21,17 @@ pub fn Span.holds_midpoint_of(self, piece: Span) -> Bool {
 
   @from <= piece.from + piece.length() / 2 < @to
 }
+
+// The claims' terms follow.
+
+// Each one ends before the next starts, or just where it does.
+pub spec fn are_in_order(spans: [Span]) -> Bool {
+  every i in 1..spans.size { spans[i - 1].to <= spans[i].from }
+}
+
+// No two of them share a millimetre, whatever order they're in.
+pub spec fn are_apart(spans: [Span]) -> Bool {
+  every i in 0..spans.size {
+    every j in 0..i { spans[i].to <= spans[j].from or spans[j].to <= spans[i].from }
+  }
+}

@@ -1,5 +1,5 @@
 // Splits a run among the domains that it touches.
-import ./span { Span }
+import ./span { Span, are_in_order }
 import ./totals { Millimetres }
 
 const shortest_sound_piece = 100
@@ -13,7 +13,10 @@ pub data Interval { span: Span, domain: DomainId }
 pub type Intervals = List<Interval>
   where every i in 1..it.size { it[i - 1].span.to <= it[i].span.from }
 
-pub data Run { span: Span, pieces: List<Span> } where every piece in pieces { span.contains(piece) }
+// Its pieces are inside it, go from the top down, and don't overlap.
+pub data Run { span: Span, pieces: List<Span> }
+  where every piece in pieces { span.contains(piece) },
+    every i in 1..pieces.size { pieces[i - 1].to <= pieces[i].from }
 
 // All that one domain has of one run.
 pub data Part { length: Millimetres = 0, sound_pieces: Millimetres = 0 }
@@ -30,6 +33,13 @@ pub fn Run.split(self, intervals: Intervals) -> Map<DomainId, Part> {
 
   claim if succeeds {
     result.values().sum(part => part.sound_pieces) == @pieces.sum(sound_length)
+  }
+
+  // A run never gives its domains more sound core than was drilled.
+  claim if succeeds {
+    result.values().sum(part => part.sound_pieces) <= @span.to - @span.from
+  } by {
+    pieces_fit(@pieces, @span.from, @span.to)
   }
 
   // Each domain gets just what lies in it, and has no part if that's nothing.
@@ -121,4 +131,12 @@ spec fn has_its_share(
     } else {
       0
     })
+}
+
+proof fn pieces_fit(pieces: [Span], top: Int, bottom: Int) {
+  require top <= bottom, are_in_order(pieces)
+  require every piece in pieces { top <= piece.from and piece.to <= bottom }
+  claim pieces.sum(sound_length) <= bottom - top
+
+  if pieces.last() is some(last) { pieces_fit(pieces[..pieces.size - 1], top, last.from) }
 }
