@@ -50,17 +50,64 @@ fn Row.piece(self) -> Span? {
 
 // Joins what several logs say of the same hole, so that nothing in two of them is counted twice.
 pub fn merge(take logs: List<List<Hole>>) -> List<Hole> {
+  // No hole is there twice.
+  claim every i in 0..result.size {
+    every j in 0..i { result[i].name != result[j].name }
+  }
+
+  // It has the runs that the logs have, and no others.
+  claim every name: Text, run: Span {
+    has_run(result, name, run) == logs.any(log => has_run(log, name, run))
+  }
+
+  // A piece is there as often as it was logged, so a repeat is still there to be refused.
+  claim every name: Text, run: Span, piece: Span {
+    times_logged(result, name, run, piece) == logs.sum(log => times_logged(log, name, run, piece))
+  }
+
   var holes = Map<Text, Hole>()
-  for log in take logs {
-    for logged in log {
-      edit hole = holes.get_or_insert_by(logged.name, () => Hole { name: logged.name })
-      for run, pieces in logged.pieces_by_run {
-        hole.pieces_by_run.get_or_insert(run, []).extend(pieces)
+  for done, log in take logs {
+    invariant every name, hole in holes { hole.name == name }
+    invariant every name: Text, run: Span {
+      has_run(holes.values(), name, run) == (old logs)[..done].any(each => has_run(each, name, run))
+    }
+
+    invariant every name: Text, run: Span, piece: Span {
+      times_logged(holes.values(), name, run, piece)
+        == (old logs)[..done].sum(each => times_logged(each, name, run, piece))
+    }
+
+    spec earlier = holes.values()
+    for at, logged in log {
+      invariant every name, hole in holes { hole.name == name }
+      invariant every name: Text, run: Span {
+        has_run(holes.values(), name, run)
+          == (has_run(earlier, name, run) or has_run(log[..at], name, run))
       }
+
+      invariant every name: Text, run: Span, piece: Span {
+        times_logged(holes.values(), name, run, piece)
+          == times_logged(earlier, name, run, piece) + times_logged(log[..at], name, run, piece)
+      }
+
+      holes.get_or_insert_by(logged.name, () => Hole { name: logged.name }).add(logged)
     }
   }
 
   holes.values()
+}
+
+fn Hole.add(edit self, other: Hole) {
+  claim @name == old @name
+  claim every run: Span {
+    @pieces_by_run.has(run) == ((old @pieces_by_run).has(run) or other.pieces_by_run.has(run))
+  }
+
+  claim every run: Span {
+    @pieces_of(run) == (old self).pieces_of(run) + other.pieces_of(run)
+  }
+
+  for run, pieces in other.pieces_by_run { @pieces_by_run.get_or_insert(run, []).extend(pieces) }
 }
 
 // Returns the runs from the top down, and fails if two runs or two pieces overlap.
@@ -98,4 +145,16 @@ fn Hole.run_at(self, span: Span) -> Run {
   var pieces = copy @pieces_by_run[span]
   sheet.put_in_order(@name, "pieces", edit pieces, piece => piece)
   Run { span, pieces }
+}
+
+// The claims' terms follow.
+
+spec fn Hole.pieces_of(self, run: Span) -> [Span] { @pieces_by_run.get(run) else [] }
+
+spec fn has_run(holes: [Hole], name: Text, run: Span) -> Bool {
+  holes.any(hole => hole.name == name and hole.pieces_by_run.has(run))
+}
+
+spec fn times_logged(holes: [Hole], name: Text, run: Span, piece: Span) -> Int {
+  holes.sum(hole => if hole.name == name { hole.pieces_of(run).count_of(piece) } else { 0 })
 }
