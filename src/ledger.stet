@@ -12,9 +12,17 @@ pub port Ledger {
 pub locked type Entry { totals: Totals }
 
 pub Entry is Ledger {
-  fn get(self, _domain: Int) -> Totals { @totals }
+  fn get(self, _domain: Int) -> Totals {
+    claim result == @totals
 
-  fn set(edit self, _domain: Int, totals: Totals) { @totals = totals }
+    @totals
+  }
+
+  fn set(edit self, _domain: Int, totals: Totals) {
+    claim @totals == totals
+
+    @totals = totals
+  }
 }
 
 // A total wouldn't fit in an Int.
@@ -22,24 +30,145 @@ pub data TooLong {}
 
 pub fn new(domain_count: Size) -> List<Entry> {
   require domain_count > 0
+  claim result.size == domain_count
+  claim every entry in result, column: Column { column.in_totals(entry.totals) == 0 }
 
   List.filled_by(domain_count, _ => Entry { totals: Totals.zero() })
 }
 
 // Adds a run's parts to their domains as one step. If it fails, it changes nothing.
 pub fn record(parts: Map<DomainId, Part>) {
-  domains = parts.keys()
-  atomic Ledger[..domains] {
-    // The block doesn't roll back, so every sum is worked out before the first is stored.
-    sums = parts.map((domain, part) => {
-      Ledger.get(domain).plus(Totals.of_run(part.length, part.sound_pieces)) else fail TooLong {}
-    })
+  // Each of the run's domains is read once and written once, and no other is touched.
+  claim if succeeds {
+    Ledger.get.calls.map(call => call.args.domain) == parts.keys()
+  }
 
-    for at, domain in domains { Ledger.set(domain, sums[at]) }
+  claim if succeeds {
+    Ledger.set.calls.map(call => call.args.domain) == parts.keys()
+  }
+
+  // Each domain gains just its own part.
+  claim if succeeds {
+    every domain: DomainId, column: Column { gain(domain, column) == share(parts, domain, column) }
+  }
+
+  claim if succeeds { length_gained() == parts.values().sum(part => part.length) }
+
+  // It only fails if a total wouldn't fit, and then it has written nothing.
+  claim if fails { Ledger.set never called }
+  claim if fails {
+    any Ledger.get(domain) returned was {
+      parts.get(domain) is some(part) and is_too_full(was, part)
+    }
+  }
+
+  domains = parts.keys()
+  atomic Ledger[..domains] { add(parts) }
+}
+
+data Update { domain: DomainId, totals: Totals }
+
+// The caller holds the parts' domains. Nothing rolls back, so every sum is worked out before the
+// first is stored.
+fn add(parts: Map<DomainId, Part>) {
+  var updates = List<Update>()
+  for domain, part in parts {
+    invariant Ledger.set never called
+    invariant updates.map(update => update.domain) + _rest.keys() == parts.keys()
+    invariant Ledger.get.calls.map(call => call.args.domain) == updates.map(update => update.domain)
+    invariant every each: DomainId, column: Column {
+      to_write(updates, each, column) + gain(each, column)
+        == if _rest.has(each) { 0 } else { share(parts, each, column) }
+    }
+
+    invariant updates.sum(update => update.totals.length)
+        + length_gained()
+        + _rest.entry_list().sum(entry => entry.value.length)
+      == parts.values().sum(each => each.length)
+
+    totals = Ledger.get(domain).plus(Totals.of_run(part.length, part.sound_pieces))
+      else fail TooLong {}
+    updates.push(Update { domain, totals })
+  }
+
+  for at, update in updates {
+    invariant Ledger.set.calls.map(call => call.args.domain)
+      == updates[..at].map(each => each.domain)
+    invariant every domain: DomainId, column: Column {
+      to_write(updates[at..], domain, column) + gain(domain, column) == share(parts, domain, column)
+    }
+
+    invariant updates[at..].sum(each => each.totals.length) + length_gained()
+      == parts.values().sum(each => each.length)
+
+    Ledger.set(update.domain, update.totals)
   }
 }
 
 // Returns every domain's totals, as they were at one moment.
 pub fn snapshot(domain_count: Size) -> List<Totals> {
+  claim result.size == domain_count
+  claim every domain, totals in result { Ledger.get(domain) returned totals }
+  claim never uses Ledger.set
+
   atomic Ledger { List.filled_by(domain_count, domain => Ledger.get(domain)) }
+}
+
+// The claims' terms follow.
+
+// One of the numbers in a domain's totals.
+pub type Column = sound | length | excess | runs
+
+pub spec fn Column.in_totals(self, totals: Totals) -> Int {
+  match self {
+    :sound => totals.sound
+    :length => totals.length
+    :excess => totals.excess
+    :runs => totals.runs
+  }
+}
+
+// What one part of a run counts for (NOTES.md, question 1).
+pub spec fn Column.in_part(self, length: Int, sound_pieces: Int) -> Int {
+  match self {
+    :sound => min(sound_pieces, length)
+    :length => length
+    :excess => max(sound_pieces - length, 0)
+    :runs => 1
+  }
+}
+
+pub spec fn share(parts: Map<DomainId, Part>, domain: DomainId, column: Column) -> Int {
+  if parts.get(domain) is some(part) { column.in_part(part.length, part.sound_pieces) } else { 0 }
+}
+
+// What a call has added to a domain, which is all that it wrote there less all that it read.
+pub spec fn gain(domain: Int, column: Column) -> Int {
+  Ledger.set.calls.sum(call => if call.args.domain == domain {
+    column.in_totals(call.args.totals)
+  } else {
+    0
+  })
+    - Ledger.get.calls.sum(call => if call.args.domain == domain and call.result is some(was) {
+      column.in_totals(was)
+    } else {
+      0
+    })
+}
+
+// The same for the total lengths of all the domains together.
+pub spec fn length_gained() -> Int {
+  Ledger.set.calls.sum(call => call.args.totals.length)
+    - Ledger.get.calls.sum(call => call.result?.length else 0)
+}
+
+spec fn is_too_full(was: Totals, part: Part) -> Bool {
+  any column: Column {
+    column.in_totals(was) + column.in_part(part.length, part.sound_pieces) > Int.max_value()
+  }
+}
+
+// What these updates will write to a domain.
+spec fn to_write(updates: [Update], domain: Int, column: Column) -> Int {
+  updates.sum(update => if update.domain == domain { column.in_totals(update.totals) } else { 0 })
 }
