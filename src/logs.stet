@@ -17,7 +17,7 @@ data Row {
 Row is csv.Csv
 
 // Each of a hole's runs with its pieces, in the order that they were read.
-pub type Hole { pub readonly name: Text, pieces_by_run: Map<Span, List<Span>> = Map() }
+pub type Hole { pub readonly name: Text, pub readonly pieces_by_run: Map<Span, List<Span>> = Map() }
   claim every run, pieces in @pieces_by_run {
     every piece in pieces { run.from <= piece.from and piece.to <= run.to }
   }
@@ -149,7 +149,7 @@ fn Hole.run_at(self, span: Span) -> Run {
 
 // The claims' terms follow.
 
-spec fn Hole.pieces_of(self, run: Span) -> [Span] { @pieces_by_run.get(run) else [] }
+pub spec fn Hole.pieces_of(self, run: Span) -> [Span] { @pieces_by_run.get(run) else [] }
 
 spec fn has_run(holes: [Hole], name: Text, run: Span) -> Bool {
   holes.any(hole => hole.name == name and hole.pieces_by_run.has(run))

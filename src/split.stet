@@ -121,16 +121,29 @@ spec fn has_its_share(
   intervals: [Interval],
 ) -> Bool {
   part = parts.get(domain) else Part {}
-  part.length == intervals.sum(each => if each.domain == domain {
-    shared_length(each.span, run.span)
+  part.length == length_in(domain, run.span, intervals)
+    and part.sound_pieces == sound_in(domain, run.pieces, intervals)
+}
+
+// How much of a run lies in a domain.
+pub spec fn length_in(domain: DomainId, run: Span, intervals: [Interval]) -> Int {
+  intervals.sum(each => if each.domain == domain { shared_length(each.span, run) } else { 0 })
+}
+
+// The length of the sound pieces whose midpoints lie in a domain.
+pub spec fn sound_in(domain: DomainId, pieces: [Span], intervals: [Interval]) -> Int {
+  intervals.sum(each => if each.domain == domain {
+    sound_between(pieces, each.span.from, each.span.to)
   } else {
     0
   })
-    and part.sound_pieces == intervals.sum(each => if each.domain == domain {
-      sound_between(run.pieces, each.span.from, each.span.to)
-    } else {
-      0
-    })
+}
+
+pub proof fn order_of_pieces_is_ignored(a: [Span], b: [Span], intervals: [Interval]) {
+  require is_permutation(a, b)
+  claim every domain: DomainId {
+    sound_in(domain, a, intervals) == sound_in(domain, b, intervals)
+  }
 }
 
 proof fn pieces_fit(pieces: [Span], top: Int, bottom: Int) {

@@ -1,30 +1,106 @@
 // Processes several holes at once.
 import cores
 import ./domains { Domains }
-import ./ledger { Ledger }
+import ./ledger { Column, Ledger, gain, length_gained }
 import ./logs { Hole }
 import ./sheet { Mistake }
+import ./span { Span }
+import ./split { DomainId, Interval, Intervals, Run, length_in, sound_in }
 import ./totals { Totals }
 
 // Returns the totals for each of `domains.names`. Each worker has a core, and takes the next hole
 // as soon as it's free.
 pub fn tally(domains: Domains, holes: [Hole]) -> List<Totals> {
   with Ledger = ledger.new(domains.names.size) {
-    _ = cores.map(holes, hole => process(domains, hole))
+    process_all(domains, holes)
     ledger.snapshot(domains.names.size)
   }
 }
 
-fn process(domains: Domains, hole: Hole) {
-  intervals = domains.by_hole.get(hole.name)
-    else fail Mistake { message: "hole {hole.name} has no domain intervals" }
-  for run in hole.runs() {
-    parts = run.split(intervals) catch gap {
-      fail Mistake { message: "hole {hole.name}: {gap.span} of run {run.span} is in no domain" }
-    }
+fn process_all(domains: Domains, holes: [Hole]) {
+  // Each hole is processed exactly once.
+  claim if succeeds { process.calls.size == holes.size }
+  claim if succeeds {
+    every each in holes { process(hole: each) returned _ }
+  }
 
-    ledger.record(parts) catch _ {
-      fail Mistake { message: "a domain's lengths add up to more than {Int.max_value()} mm" }
+  _ = cores.map(holes, hole => process(domains, hole))
+}
+
+fn process(domains: Domains, hole: Hole) {
+  // The domains gain all of the hole's core between them, and each gains just its own share.
+  claim if succeeds { length_gained() == cored_length(hole) }
+  claim if succeeds {
+    every domain: DomainId, column: Column {
+      gain(domain, column) == owed_by_hole(domain, column, hole, intervals_of(hole, domains))
     }
   }
+
+  intervals = domains.by_hole.get(hole.name)
+    else fail Mistake { message: "hole {hole.name} has no domain intervals" }
+  runs = hole.runs()
+  for done, run in runs {
+    invariant length_gained()
+      == runs[..done].map(each => each.span).sum(span => span.to - span.from)
+    invariant every domain: DomainId, column: Column {
+      gain(domain, column) == runs[..done]
+        .map(each => each.span)
+        .sum(span => owed_by_run(domain, column, span, hole.pieces_of(span), intervals))
+    }
+
+    process_run(hole.name, run, intervals)
+    proof split.order_of_pieces_is_ignored(run.pieces, hole.pieces_of(run.span), intervals)
+  }
+
+  prove every domain: DomainId, column: Column {
+    gain(domain, column) == owed_by_hole(domain, column, hole, intervals)
+  } by {
+    permutation_sum(
+      runs.map(each => each.span),
+      hole.pieces_by_run.keys(),
+      span => owed_by_run(domain, column, span, hole.pieces_of(span), intervals),
+    )
+  }
+}
+
+fn process_run(hole: Str, run: Run, intervals: Intervals) {
+  claim if succeeds { length_gained() == run.span.to - run.span.from }
+  claim if succeeds {
+    every domain: DomainId, column: Column {
+      gain(domain, column) == owed_by_run(domain, column, run.span, run.pieces, intervals)
+    }
+  }
+
+  parts = run.split(intervals) catch gap {
+    fail Mistake { message: "hole {hole}: {gap.span} of run {run.span} is in no domain" }
+  }
+
+  ledger.record(parts) catch _ {
+    fail Mistake { message: "a domain's lengths add up to more than {Int.max_value()} mm" }
+  }
+}
+
+// The claims' terms follow.
+
+spec fn cored_length(hole: Hole) -> Int { hole.pieces_by_run.keys().sum(run => run.to - run.from) }
+
+spec fn intervals_of(hole: Hole, domains: Domains) -> [Interval] {
+  domains.by_hole.get(hole.name) else []
+}
+
+// What a run should add to one of a domain's totals.
+spec fn owed_by_run(
+  domain: DomainId,
+  column: Column,
+  run: Span,
+  pieces: [Span],
+  intervals: [Interval],
+) -> Int {
+  length = length_in(domain, run, intervals)
+  if length > 0 { column.in_part(length, sound_in(domain, pieces, intervals)) } else { 0 }
+}
+
+spec fn owed_by_hole(domain: DomainId, column: Column, hole: Hole, intervals: [Interval]) -> Int {
+  hole.pieces_by_run.keys()
+    .sum(run => owed_by_run(domain, column, run, hole.pieces_of(run), intervals))
 }
