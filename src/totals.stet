@@ -47,8 +47,33 @@ pub fn Totals.plus(self, other: Totals) -> Totals? {
 }
 
 // Workers add runs in any order, and it makes no difference, even to whether the sum fits.
-pub proof fn order_is_ignored(start: Totals, a: Totals, b: Totals) {
-  claim start.plus(a)?.plus(b) == start.plus(b)?.plus(a)
+pub proof fn order_is_ignored(start: Totals, runs: [Totals], reordered: [Totals]) {
+  require is_permutation(runs, reordered)
+  claim added_in_turn(start, runs) == added_in_turn(start, reordered)
+
+  adding_is_exact(start, runs)
+  adding_is_exact(start, reordered)
+}
+
+// However many runs are added, the totals are their sums, unless one of those doesn't fit.
+pub proof fn adding_is_exact(start: Totals, runs: [Totals]) {
+  spec length = start.length + runs.sum(run => run.length)
+  spec excess = start.excess + runs.sum(run => run.excess)
+  spec count = start.runs + runs.sum(run => run.runs)
+  claim (added_in_turn(start, runs) is none) == (max(length, max(excess, count)) > Int.max_value())
+  claim if added_in_turn(start, runs) is some(sum) {
+    sum.sound == start.sound + runs.sum(run => run.sound)
+      and sum.length == length
+      and sum.excess == excess
+      and sum.runs == count
+  }
+
+  if runs.size > 0 { adding_is_exact(start, runs[..runs.size - 1]) }
+}
+
+spec fn added_in_turn(start: Totals, runs: [Totals]) -> Totals? {
+  last = runs.last() else return start
+  added_in_turn(start, runs[..runs.size - 1])?.plus(last)
 }
 
 // Returns the RQD, with a half rounded up, or none for a domain that has no core. Dividing the sums
