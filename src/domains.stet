@@ -11,10 +11,16 @@ Row is csv.Csv
 // A name is the same domain in every hole. An interval's `domain` is a position in `names`.
 pub type Domains { pub readonly names: List<Text>, pub readonly by_hole: Map<Text, Intervals> }
   where names.size > 0
+  // The ledger's keys wrap around, so a position past the end would be some other domain's.
+  claim every _, intervals in @by_hole, interval in intervals { interval.domain < @names.size }
+  claim every i in 0..@names.size, j in 0..i { @names[i] != @names[j] }
 
 pub fn parse(text: Str) -> Domains {
   var ids = Map<Text, DomainId>(), listed = Map<Text, List<Interval>>()
   sheet.each_row<Row>(text, row => {
+    invariant every _, id in ids { id < ids.size }
+    invariant every _, intervals in listed, interval in intervals { interval.domain < ids.size }
+
     span = sheet.span_of("interval", row.from_mm, row.to_mm)
     next_id = ids.size
     domain = ids.get_or_insert(row.domain, next_id)

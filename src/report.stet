@@ -8,6 +8,11 @@ pub data Domain { name: Text, totals: Totals }
 pub fn by_name(names: [Text], totals: [Totals]) -> List<Domain> {
   require names.size == totals.size
 
+  // Every domain is there once, with its own totals.
+  claim is_permutation(result, range_list(0, names.size)
+    .map(id => Domain { name: names[id], totals: totals[id] }))
+  claim every i in 1..result.size { result[i - 1].name <= result[i].name }
+
   var domains = List.filled_by(names.size, id => Domain { name: names[id], totals: totals[id] })
   domains.sort_by(domain => domain.name[..])
   domains

@@ -36,6 +36,9 @@ fn process(domains: Domains, hole: Hole) {
     }
   }
 
+  // Only the project's own domains are written to, so no key wraps around to another's entry.
+  claim before Ledger.set(domain, _) { 0 <= domain < domains.names.size }
+
   intervals = domains.by_hole.get(hole.name)
     else fail Mistake { message: "hole {hole.name} has no domain intervals" }
   runs = hole.runs()
