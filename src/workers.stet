@@ -11,10 +11,30 @@ import ./totals { Totals }
 // Returns the totals for each of `domains.names`. Each worker has a core, and takes the next hole
 // as soon as it's free.
 pub fn tally(domains: Domains, holes: [Hole]) -> List<Totals> {
-  with Ledger = ledger.new(domains.names.size) {
+  // The domains' lengths add up to all the core that was logged.
+  claim if succeeds {
+    result.sum(totals => totals.length) == holes.sum(cored_length)
+  }
+
+  tallied = with Ledger = ledger.new(domains.names.size) {
     process_all(domains, holes)
     ledger.snapshot(domains.names.size)
   }
+
+  // No proof covers the ledger's locks, so this stops a lost update from becoming a wrong grade.
+  if not has_all_core(tallied, holes) {
+    panic("the domains' lengths don't add up to the core that was logged")
+  }
+
+  tallied
+}
+
+fn has_all_core(tallied: [Totals], holes: [Hole]) -> Bool {
+  claim result == (tallied.sum(totals => totals.length) == holes.sum(cored_length))
+
+  // Each domain's length fits in an Int, but their sum may not.
+  tallied.sum(totals => i128(totals.length))
+    == holes.sum(hole => hole.pieces_by_run.keys().sum(run => i128(run.length())))
 }
 
 fn process_all(domains: Domains, holes: [Hole]) {

@@ -40,3 +40,15 @@ test "lengths that are too large to add up are refused" {
     message: "a domain's lengths add up to more than 9223372036854775807 mm",
   }
 }
+
+test "all the core together may be longer than one domain can be" {
+  deepest = Int.max_value()
+  expect tally_rows("A,0,{deepest},x\nB,0,{deepest},y", "A,0,{deepest},,\nB,0,{deepest},,")
+    == [(0, deepest, 1), (0, deepest, 1)]
+}
+
+test "the final check notices a millimetre too few or too many" {
+  holes = logs.parse("hole,run_from_mm,run_to_mm,piece_from_mm,piece_to_mm\nA,5,30,,\nB,0,10,,")
+  length = each(14, 15, 16)
+  expect has_all_core([Totals.of_run(20, 0), Totals.of_run(length, 0)], holes) == (length == 15)
+}
