@@ -30,6 +30,8 @@ fn read<T: Owned>(file: cli.File, parse: fn(Str) -> T fails Mistake) -> T {
 }
 
 fn tally_files(options: Options) -> List<report.Domain> {
+  claim if succeeds { workers.tally returned _ and read never failed }
+
   if options.workers is some(count) { cores.at_most(count) }
   project = read(options.domains, domains.parse)
   holes = logs.merge(cores.map(options.logs, file => read(file, logs.parse)))
@@ -37,6 +39,10 @@ fn tally_files(options: Options) -> List<report.Domain> {
 }
 
 fn main() -> u8 {
+  // No grades are printed unless the whole project was read and tallied.
+  claim before io.with_stdout(_) { tally_files returned _ }
+  claim never uses Stdout except [io.with_stdout, cli.read, cli.report]
+
   options = cli.read<Options>("rqd") catch e { return cli.report(e) }
   tallied = tally_files(options) catch e {
     return match e {

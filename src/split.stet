@@ -51,7 +51,8 @@ pub fn Run.split(self, intervals: Intervals) -> Map<DomainId, Part> {
     every _, part in result { part.length > 0 }
   }
 
-  // A run is only refused if some of it really is in no domain.
+  // A run is refused if some of it is in no domain, and only then.
+  claim succeeds == is_covered(@span, intervals)
   claim if fails Gap { span: gap } {
     @span.contains(gap) and every interval in intervals { shared_length(interval.span, gap) == 0 }
   }
@@ -68,10 +69,12 @@ pub fn Run.split(self, intervals: Intervals) -> Map<DomainId, Part> {
       done.span.to <= reached or done.span.from >= @span.to or reached == @span.to
     }
 
+    invariant every depth in @span.from..reached { is_in_a_domain(depth, intervals) }
     invariant reached == @span.from or (at > 0 and reached <= intervals[at - 1].span.to)
 
     if not interval.span.overlaps(@span) { continue }
     if interval.span.from > reached {
+      prove not is_in_a_domain(reached, intervals)
       fail Gap { span: Span { from: reached, to: interval.span.from } }
     }
 
@@ -82,6 +85,7 @@ pub fn Run.split(self, intervals: Intervals) -> Map<DomainId, Part> {
     reached = end
   }
 
+  prove if reached < @span.to { not is_in_a_domain(reached, intervals) }
   if reached < @span.to { fail Gap { span: Span { from: reached, to: @span.to } } }
 
   parts
@@ -123,6 +127,14 @@ spec fn has_its_share(
   part = parts.get(domain) else Part {}
   part.length == length_in(domain, run.span, intervals)
     and part.sound_pieces == sound_in(domain, run.pieces, intervals)
+}
+
+spec fn is_in_a_domain(depth: Int, intervals: [Interval]) -> Bool {
+  intervals.any(each => each.span.from <= depth < each.span.to)
+}
+
+pub spec fn is_covered(run: Span, intervals: [Interval]) -> Bool {
+  every depth in run.from..run.to { is_in_a_domain(depth, intervals) }
 }
 
 // How much of a run lies in a domain.

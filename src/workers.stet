@@ -4,8 +4,8 @@ import ./domains { Domains }
 import ./ledger { Column, Ledger, gain, length_gained }
 import ./logs { Hole }
 import ./sheet { Mistake }
-import ./span { Span }
-import ./split { DomainId, Interval, Intervals, Run, length_in, sound_in }
+import ./span { Span, are_apart }
+import ./split { DomainId, Interval, Intervals, Run, is_covered, length_in, sound_in }
 import ./totals { Totals }
 
 // Returns the totals for each of `domains.names`. Each worker has a core, and takes the next hole
@@ -14,6 +14,11 @@ pub fn tally(domains: Domains, holes: [Hole]) -> List<Totals> {
   // The domains' lengths add up to all the core that was logged.
   claim if succeeds {
     result.sum(totals => totals.length) == holes.sum(cored_length)
+  }
+
+  // Nothing is graded unless every hole is free of contradictions.
+  claim if succeeds {
+    every hole in holes { is_consistent(hole, domains) }
   }
 
   tallied = with Ledger = ledger.new(domains.names.size) {
@@ -56,6 +61,10 @@ fn process(domains: Domains, hole: Hole) {
     }
   }
 
+  // A hole that contradicts itself or the domains is refused, and any other only if it won't fit.
+  claim if succeeds { is_consistent(hole, domains) }
+  claim if fails { not is_consistent(hole, domains) or ledger.record failed _ }
+
   // Only the project's own domains are written to, so no key wraps around to another's entry.
   claim before Ledger.set(domain, _) { 0 <= domain < domains.names.size }
 
@@ -63,6 +72,7 @@ fn process(domains: Domains, hole: Hole) {
     else fail Mistake { message: "hole {hole.name} has no domain intervals" }
   runs = hole.runs()
   for done, run in runs {
+    invariant every each in runs[..done] { is_covered(each.span, intervals) }
     invariant length_gained()
       == runs[..done].map(each => each.span).sum(span => span.to - span.from)
     invariant every domain: DomainId, column: Column {
@@ -94,6 +104,11 @@ fn process_run(hole: Str, run: Run, intervals: Intervals) {
     }
   }
 
+  claim if succeeds { is_covered(run.span, intervals) }
+  claim if fails {
+    not is_covered(run.span, intervals) or ledger.record failed _
+  }
+
   parts = run.split(intervals) catch gap {
     fail Mistake { message: "hole {hole}: {gap.span} of run {run.span} is in no domain" }
   }
@@ -109,6 +124,12 @@ spec fn cored_length(hole: Hole) -> Int { hole.pieces_by_run.keys().sum(run => r
 
 spec fn intervals_of(hole: Hole, domains: Domains) -> [Interval] {
   domains.by_hole.get(hole.name) else []
+}
+
+spec fn is_consistent(hole: Hole, domains: Domains) -> Bool {
+  domains.by_hole.get(hole.name) is some(intervals)
+    and are_apart(hole.pieces_by_run.keys())
+    and every run, pieces in hole.pieces_by_run { are_apart(pieces) and is_covered(run, intervals) }
 }
 
 // What a run should add to one of a domain's totals.
