@@ -49,6 +49,8 @@ fn process_all(domains: Domains, holes: [Hole]) {
     every each in holes { process(hole: each) returned _ }
   }
 
+  claim never uses Ledger except [ledger.record]
+
   _ = cores.map(holes, hole => process(domains, hole))
 }
 
@@ -108,6 +110,9 @@ fn process_run(hole: Str, run: Run, intervals: Intervals) {
   claim if fails {
     not is_covered(run.span, intervals) or ledger.record failed _
   }
+
+  // All of a run's parts go to the ledger together, since only one call of it is a single step.
+  claim ledger.record.calls.size <= 1
 
   parts = run.split(intervals) catch gap {
     fail Mistake { message: "hole {hole}: {gap.span} of run {run.span} is in no domain" }
