@@ -37,3 +37,14 @@ test "a file without the header is refused" {
   expect describe("") == "there's no column hole"
   expect describe("hole,from_mm,to_m,domain\n") == "there's no column to_mm"
 }
+
+test "two columns with one name are refused, since they could disagree" {
+  expect describe("hole,from_mm,to_mm,domain,{each("to_mm", " to_mm ")}\nA,0,10,x,5\n")
+    == "two columns have the same name, on line 1"
+}
+
+test "names that differ only in case are different names" {
+  text = header + "A,0,5,tuff\nA,5,9,Tuff\na,0,5,tuff\n"
+  expect describe(text) == "A: 0-5 tuff, 5-9 Tuff; a: 0-5 tuff"
+  expect parse(text).names == ["tuff", "Tuff"]
+}

@@ -25,6 +25,11 @@ test "a log that's given twice is never counted twice" {
   expect describe(["A,0,900,,", "A,0,900,,"]) == "A: 0-900 []"
 }
 
+test "a hole's name is compared exactly, once the spaces around it are dropped" {
+  expect describe(["A,0,900,,\na,0,900,,", " A ,900,1500, , "])
+    == "A: 0-900 [], 900-1500 []; a: 0-900 []"
+}
+
 fn refusal(rows: Str) -> Text { describe([rows]) }
 
 test refusal {

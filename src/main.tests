@@ -69,6 +69,13 @@ test "a wrong command line or a missing file exits with 2" with scenarios {
   })
 }
 
+test "a log that isn't UTF-8 exits with 2, and prints no grades" with scenarios {
+  with_example(() => {
+    write_file("more", concat([log_header, [0xe9], ",0,10,,\n"]))
+    expect run_command("domains pieces more") == refusal(2, "\"more\": it isn't UTF-8 text")
+  })
+}
+
 test "a reader that goes away ends the tool with 141" with scenarios {
   with_example(() => {
     process = start_command("domains pieces")
