@@ -37,6 +37,7 @@
 - Rows with the same hole and run depths are one run, so repeating a run adds no length. A repeated
   piece is refused as an overlap.
 - A depth can't be negative, and a run, a piece or an interval has to end below its start.
+- A file that has two columns with the same name is refused, even if neither is needed.
 - Names are compared exactly, case included, once the spaces around them are dropped.
 - Half a tenth of a percent is rounded up.
 - A domain's name that a spreadsheet would run as a formula is printed with `'` before it.

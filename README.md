@@ -38,26 +38,43 @@ can't be written.
 
 ## What's proved, and what's tested
 
-Proved, for every run and every list of intervals:
+The proofs begin once the files' rows have been read, and end at the totals that each hole writes.
+They're about calls that finish, so they don't rule out a crash.
 
+Proved, for every input:
+
+- Joining the logs keeps every run and piece, and adds none. A hole is then processed exactly once,
+  with each of its runs and pieces once.
 - The parts of a split run add up exactly to its length, and each domain's part is just the
   millimetres that lie in that domain.
 - The split gives each piece of 100 mm or more to the domain that holds its midpoint, exactly once,
-  and gives shorter pieces to none.
-- The split refuses a run only if some of it is in no domain.
+  and gives shorter pieces to none. A run never gives out more sound core than its length.
+- Recording a run adds each part to the totals that it read for that domain, and writes to no other
+  domain. If a total wouldn't fit, it writes nothing.
+- So what a hole adds to each domain's sound length, total length and run count is just that
+  domain's share, and the lengths that it adds come to all of its core.
+- Any number of runs, added one after another, give the same totals in any order.
 - A domain's sound length never exceeds its total length. Sound core is left out only where the
   domain's part of the run is already 100% sound.
 - A grade is sound length over total length, to the nearest tenth, and is from 0 to 100 percent.
-- Adding a run to a domain's totals is exact, and two runs give the same totals in either order.
+- A hole is refused if its runs or its pieces overlap, or if some of its core is in no domain. The
+  only other reason is a total that wouldn't fit. Grades are printed only if no file and no hole was
+  refused.
+
+Checked at run time, where a failure would end the command with 101 and no grades:
+
+- The domains' final lengths add up to all the core that was logged.
+- Each hole's intervals are in order once they've been read, which the split's proof relies on.
 
 Only tested:
 
-- All the domains that a run touches change as one step. Simulated workers race, and what they see
-  has to match some sequential order.
+- All the domains that a run touches change as one step, and no worker overwrites another's update.
+  Simulated workers race, and what they see has to match some sequential order.
 - The final totals are the same for any number of workers. The whole command is compared with a slow
   model on generated projects, and on 500 holes (a million pieces) with real threads.
-- Reading the files, refusing mistakes in them, passing each part on to its domain's totals, and
-  printing the results.
-
-That a hole's intervals are in order and that each piece is inside its run, which the proofs rely
-on, is checked at run time.
+- Holes really get as many workers as were asked for, up to the number of cores. A script counts the
+  program's threads.
+- Reading the files' rows, and refusing a bad row or intervals that overlap. Slips are made in the
+  generated projects, and the command has to refuse just those in which the model finds a mistake,
+  with a message that's true.
+- Passing each step's result on to the next, and printing the results.
