@@ -36,6 +36,17 @@ test "sound pieces that a domain has no room for are left out, and reported" wit
   })
 }
 
+test "solid rock is 100% sound, wherever the boundaries cross its pieces" with scenarios {
+  with_example(() => {
+    // Each domain has 1000 mm of core, and the midpoint of one piece of 1000 mm.
+    write_file("domains", domains_header + "A,0,600,dyke\nA,600,1600,granite\nA,1600,2000,dyke\n")
+    write_file("pieces", log_header + "A,0,1000,0,1000\nA,1000,2000,1000,2000\n")
+    expect run_command("domains pieces") == CommandResult {
+      stdout: grades_header + "dyke,100.0,1000,1000,2\ngranite,100.0,1000,1000,2\n",
+    }
+  })
+}
+
 test "a domain with no core has no grade, and its name is safe in a spreadsheet" with scenarios {
   with_example(() => {
     write_file("domains", domains_header + "A,0,9,\"tuff, red\"\nA,9,20,=1+1\n")
