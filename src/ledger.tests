@@ -9,9 +9,11 @@ type Length = Int where 1 <= it <= 3000
 // A worker adds a run that's split between two domains, or looks at the totals.
 type Step = add(Side, Side) | look
 type Steps = List<Step> where it.size <= 4
-data Side { domain: Domain, length: Length, sound: Length } where sound <= length
 
-// The model is each domain's sound length, total length and run count.
+// `sound` may be the longer, since a piece that crosses the boundary goes whole to one side.
+data Side { domain: Domain, length: Length, sound: Length }
+
+// The model is each domain's length of sound pieces, total length and run count.
 type Model = List<(Int, Int, Int)>
 
 fn look() -> Model {
@@ -35,7 +37,8 @@ fn take_step(step: Step) -> Model {
 }
 
 fn fits(edit model: Model, call: concurrency_check.Call<Step, Model>) -> Bool {
-  :add(upper, lower) = call.request else return call.result == model
+  :add(upper, lower) = call.request else return call.result
+    == model.map(((sound, length, runs)) => (min(sound, length), length, runs))
   for side in sides_of(upper, lower) {
     (sound, length, runs) = model[side.domain]
     model[side.domain] = (sound + side.sound, length + side.length, runs + 1)

@@ -21,25 +21,23 @@ fn rock_at(rows: Rows, hole: Int, halves: i128) -> Rock? {
   )?.rock
 }
 
-data Sums { sound: Int = 0, total: Int = 0, runs: Int = 0, left_out: Int = 0 }
+data Sums { sound_pieces: Int = 0, total: Int = 0, runs: Int = 0 }
 
 fn sums_for(rows: Rows, rock: Rock) -> Sums {
   var sums = Sums {}
   for (hole, run) in runs_of(rows) {
-    var total = 0, sound = 0
+    var total = 0
     for depth in run.from..run.to {
       if rock_at(rows, hole, 2 * i128(depth)) == rock { total += 1 }
     }
 
     for piece in pieces_of(rows, hole, run) {
       if piece.to - piece.from >= 100 and rock_at(rows, hole, i128(piece.from) + piece.to) == rock {
-        sound += piece.to - piece.from
+        sums.sound_pieces += piece.to - piece.from
       }
     }
 
     sums.total += total
-    sums.sound += min(sound, total)
-    sums.left_out += max(sound - total, 0)
     if total > 0 { sums.runs += 1 }
   }
 
@@ -51,15 +49,16 @@ fn graded(rows: Rows) -> CommandResult {
   for rock in Rock.all {
     if not rows.intervals.any(row => row.rock == rock) { continue }
     sums = sums_for(rows, rock)
+    sound = min(sums.sound_pieces, sums.total)
     var grade = ""
     if sums.total > 0 {
-      tenths = (2000 * sums.sound + sums.total) / (2 * sums.total)
+      tenths = (2000 * sound + sums.total) / (2 * sums.total)
       grade = "{tenths / 10}.{tenths % 10}"
     }
 
-    stdout.add("{rock.name},{grade},{sums.sound},{sums.total},{sums.runs}\n")
-    if sums.left_out > 0 {
-      stderr.add("rqd: {rock.name}: left out {sums.left_out} mm of sound pieces, ")
+    stdout.add("{rock.name},{grade},{sound},{sums.total},{sums.runs}\n")
+    if sums.sound_pieces > sound {
+      stderr.add("rqd: {rock.name}: left out {sums.sound_pieces - sound} mm of sound pieces, ")
       stderr.add("so that no part of a run is over 100%\n")
     }
   }

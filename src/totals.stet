@@ -13,6 +13,8 @@ pub type Totals {
   pub readonly runs: Count = 0,
 }
   claim @sound <= @length
+  // No sound core is left out of a domain that's less than 100% sound.
+  claim @excess == 0 or @sound == @length
 
 pub fn Totals.zero() -> Totals { Totals {} }
 

@@ -25,17 +25,16 @@ def write_hole(hole, domains, log):
     tops = [a for a, _, _ in intervals]
     for top, bottom in cuts(0, HOLE_MM, 500, 3000):
         log.write(f"{hole},{top},{bottom},,\n")
-        sound = dict.fromkeys(ROCKS, 0)
         for a, b in cuts(top, bottom, 10, 300):
             log.write(f"{hole},{top},{bottom},{a},{b}\n")
             if b - a >= 100:
-                sound[intervals[bisect.bisect_right(tops, (a + b) / 2) - 1][2]] += b - a
+                _, _, rock = intervals[bisect.bisect_right(tops, (a + b) / 2) - 1]
+                sums[rock]["sound"] += b - a
         total = {}
         for a, b, rock in intervals:
             if a < bottom and top < b:
                 total[rock] = total.get(rock, 0) + min(b, bottom) - max(a, top)
         for rock, length in total.items():
-            sums[rock]["sound"] += min(sound[rock], length)
             sums[rock]["total"] += length
             sums[rock]["runs"] += 1
 
