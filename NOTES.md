@@ -2,14 +2,15 @@
 
 ## Open questions about the spec
 
-1. **What if a domain's pieces are longer than its part of the run?** Three of the spec's rules
-   collide: a run is split at the boundary, a piece goes to the domain that holds its midpoint, and
-   sound length never exceeds total length. Take a run from 0 to 1000 mm that is one piece, with a
-   boundary at 900. The upper domain has 900 mm of the run, and a piece of 1000 mm.
-   *Decided:* in each run, a domain's sound length stops at its own length of that run, here 900 mm.
-   The other 100 mm is sound in neither domain, which errs toward a lower grade, and the command
-   says how much it left out. Giving it to the neighbour would break the midpoint rule, and moving
-   the split would falsify the total lengths.
+1. **What if a domain's sound pieces are longer than all of its core?** A piece goes whole to the
+   domain that holds its midpoint, but sound length never exceeds total length. Take a project of
+   one run from 0 to 1000 mm that is one piece, with a boundary at 900. The upper domain has 900 mm
+   of core, and a piece of 1000 mm.
+   *Decided:* the domain's sound length stops at its total length, here 900 mm, and the command says
+   how much it left out. Nothing is left out of a domain that's under 100%. So a 50 mm fault that
+   holds the midpoint of a 1000 mm piece gains all 1000 mm, which can flatter a domain that has
+   little core. The alternative is to limit each part of a run to 100%. That never flatters, but it
+   grades thin domains far too low: 58% in place of 99.8%, in a trial on massive rock.
 2. **Is every piece of 100 mm or more sound?** The logs give only depths, so it's taken to be. Soft
    or weathered pieces have to be left out of the log.
 3. **What of core that lies in no domain?** It's refused, since the parts of that run couldn't add
@@ -19,8 +20,8 @@
 
 1. No core is lost or counted twice: the parts of a split run add up exactly to the run's length,
    and each domain gets the millimetres that lie in it.
-2. A piece counts only if it's at least 100 mm long, and only for the domain that holds its
-   midpoint.
+2. A piece counts just if it's at least 100 mm long. It counts whole, and only for the domain that
+   holds its midpoint.
 3. A domain's sound length never exceeds its total length, so its grade is from 0 to 100 percent.
 4. The sound and total lengths of all the domains that a run touches change as one step.
 5. The final totals are the same whatever the number of workers.

@@ -28,9 +28,9 @@ in any order, and other columns are ignored. There's a worker for each core, or 
 There's a row for each domain, in order of name. A split run counts as one run in each domain that
 it touches. The grade is rounded to one decimal, and is empty for a domain that has no core.
 
-A piece that crosses a boundary can give a domain more sound core than it has of that run. The
-domain's part then counts as 100% sound, and a note on standard error says how much was left out.
-See the first question in [NOTES.md](NOTES.md).
+Pieces that cross boundaries can give a domain more sound core than its total length. The domain
+then counts as 100% sound, and a note on standard error says how much was left out. See the first
+question in [NOTES.md](NOTES.md).
 
 The exit code is 1 for a mistake in the input, such as an overlap, a piece outside its run or core
 in no domain. It's 2 for a wrong command line or a file that can't be read, and 3 if the output
@@ -51,11 +51,11 @@ Proved, for every input:
   and gives shorter pieces to none. A run never gives out more sound core than its length.
 - Recording a run adds each part to the totals that it read for that domain, and writes to no other
   domain. If a total wouldn't fit, it writes nothing.
-- So what a hole adds to each domain's sound length, total length and run count is just that
+- So what a hole adds to each domain's sound pieces, total length and run count is just that
   domain's share, and the lengths that it adds come to all of its core.
 - Any number of runs, added one after another, give the same totals in any order.
-- A domain's sound length never exceeds its total length. Sound core is left out only where the
-  domain's part of the run is already 100% sound.
+- A domain's sound length never exceeds its total length. Sound core is left out only if the whole
+  domain is already 100% sound.
 - A grade is sound length over total length, to the nearest tenth, and is from 0 to 100 percent.
 - A hole is refused if its runs or its pieces overlap, or if some of its core is in no domain. The
   only other reason is a total that wouldn't fit. Grades are printed only if no file and no hole was

@@ -117,23 +117,21 @@ pub fn snapshot(domain_count: Size) -> List<Totals> {
 // The claims' terms follow.
 
 // One of the numbers in a domain's totals.
-pub type Column = sound | length | excess | runs
+pub type Column = sound_pieces | length | runs
 
 pub spec fn Column.in_totals(self, totals: Totals) -> Int {
   match self {
-    :sound => totals.sound
+    :sound_pieces => totals.sound_pieces
     :length => totals.length
-    :excess => totals.excess
     :runs => totals.runs
   }
 }
 
-// What one part of a run counts for (NOTES.md, question 1).
+// What one part of a run counts for.
 pub spec fn Column.in_part(self, length: Int, sound_pieces: Int) -> Int {
   match self {
-    :sound => min(sound_pieces, length)
+    :sound_pieces => sound_pieces
     :length => length
-    :excess => max(sound_pieces - length, 0)
     :runs => 1
   }
 }

@@ -17,7 +17,7 @@ data Side { domain: Domain, length: Length, sound: Length }
 type Model = List<(Int, Int, Int)>
 
 fn look() -> Model {
-  snapshot(domain_count).map(totals => (Int(totals.sound), Int(totals.length), Int(totals.runs)))
+  snapshot(domain_count).map(totals => (Int(totals.sound()), Int(totals.length), Int(totals.runs)))
 }
 
 // If both sides are in one domain, the run has just the lower one.
@@ -36,9 +36,12 @@ fn take_step(step: Step) -> Model {
   []
 }
 
+fn as_seen(model: Model) -> Model {
+  model.map(((sound, length, runs)) => (min(sound, length), length, runs))
+}
+
 fn fits(edit model: Model, call: concurrency_check.Call<Step, Model>) -> Bool {
-  :add(upper, lower) = call.request else return call.result
-    == model.map(((sound, length, runs)) => (min(sound, length), length, runs))
+  :add(upper, lower) = call.request else return call.result == as_seen(model)
   for side in sides_of(upper, lower) {
     (sound, length, runs) = model[side.domain]
     model[side.domain] = (sound + side.sound, length + side.length, runs + 1)

@@ -31,7 +31,7 @@ test "sound pieces that a domain has no room for are left out, and reported" wit
     write_file("pieces", log_header + "A,0,1000,0,1000\n")
     expect run_command("domains pieces") == CommandResult {
       stdout: grades_header + "lower,0.0,0,100,1\nupper,100.0,900,900,1\n",
-      stderr: "rqd: upper: left out 100 mm of sound pieces, so that no part of a run is over 100%\n",
+      stderr: "rqd: upper: left out 100 mm of sound pieces, so that its grade isn't over 100%\n",
     }
   })
 }

@@ -59,7 +59,7 @@ fn graded(rows: Rows) -> CommandResult {
     stdout.add("{rock.name},{grade},{sound},{sums.total},{sums.runs}\n")
     if sums.sound_pieces > sound {
       stderr.add("rqd: {rock.name}: left out {sums.sound_pieces - sound} mm of sound pieces, ")
-      stderr.add("so that no part of a run is over 100%\n")
+      stderr.add("so that its grade isn't over 100%\n")
     }
   }
 

@@ -24,15 +24,15 @@ pub fn grades(domains: [Domain]) -> Text {
   sheet.write_row(["domain", "rqd_percent", "sound_mm", "total_mm", "runs"])
   for Domain { name, totals } in domains {
     grade = totals.grade()?.text() else ""
-    sheet.write_row([name, grade, "{totals.sound}", "{totals.length}", "{totals.runs}"])
+    sheet.write_row([name, grade, "{totals.sound()}", "{totals.length}", "{totals.runs}"])
   }
 
   sheet.take_text()
 }
 
-// Returns a line for each domain that had more sound pieces in some run than room for them.
+// Returns a line for each domain whose sound pieces are longer than all of its core.
 pub fn excess_notes(domains: [Domain]) -> List<Text> {
-  domains.filter(domain => domain.totals.excess > 0).map(domain => {
-    "{domain.name}: left out {domain.totals.excess} mm of sound pieces, so that no part of a run is over 100%"
+  domains.filter(domain => domain.totals.excess() > 0).map(domain => {
+    "{domain.name}: left out {domain.totals.excess()} mm of sound pieces, so that its grade isn't over 100%"
   })
 }

@@ -5,47 +5,52 @@ pub type Percent = Decimal(1)
 
 type Count = Int where it >= 0
 
-// `excess` is the length of sound pieces that didn't count, because the domain had no room for it.
+// A piece that crosses a boundary goes whole to one side, so `sound_pieces` can be more than
+// `length`. It's `sound` that's graded and printed.
 pub type Totals {
-  pub readonly sound: Millimetres = 0,
+  pub readonly sound_pieces: Millimetres = 0,
   pub readonly length: Millimetres = 0,
-  pub readonly excess: Millimetres = 0,
   pub readonly runs: Count = 0,
 }
-  claim @sound <= @length
-  // No sound core is left out of a domain that's less than 100% sound.
-  claim @excess == 0 or @sound == @length
 
 pub fn Totals.zero() -> Totals { Totals {} }
 
-// Returns what one run adds to a domain that has `length` of it. A piece that crosses a boundary
-// goes whole to one side, so `sound_pieces` can be the longer of the two (NOTES.md, question 1).
+// Returns what one run adds to a domain that has `length` of it.
 pub fn Totals.of_run(length: Millimetres, sound_pieces: Millimetres) -> Totals {
-  claim result.length == length and result.runs == 1
-  claim result.sound + result.excess == sound_pieces
-  claim result.excess == 0 or result.sound == length
+  claim result.sound_pieces == sound_pieces and result.length == length and result.runs == 1
 
-  sound = min(sound_pieces, length)
-  Totals { sound, length, excess: sound_pieces - sound, runs: 1 }
+  Totals { sound_pieces, length, runs: 1 }
 }
+
+// Returns the domain's sound length (NOTES.md, question 1).
+pub fn Totals.sound(self) -> Millimetres {
+  claim result <= @length and result <= @sound_pieces
+
+  // No sound core is left out of a domain that's less than 100% sound.
+  claim result == @sound_pieces or result == @length
+
+  min(@sound_pieces, @length)
+}
+
+// Returns the length of sound pieces that don't count, because the domain has no room for them.
+pub fn Totals.excess(self) -> Millimetres { @sound_pieces - @sound() }
 
 // Returns none if a sum doesn't fit in an Int.
 pub fn Totals.plus(self, other: Totals) -> Totals? {
   claim (result is none)
-    == (@length + other.length > Int.max_value()
-      or @excess + other.excess > Int.max_value()
+    == (@sound_pieces + other.sound_pieces > Int.max_value()
+      or @length + other.length > Int.max_value()
       or @runs + other.runs > Int.max_value())
   claim if result is some(sum) {
-    sum.sound == @sound + other.sound
+    sum.sound_pieces == @sound_pieces + other.sound_pieces
       and sum.length == @length + other.length
-      and sum.excess == @excess + other.excess
       and sum.runs == @runs + other.runs
   }
 
+  sound_pieces = try @sound_pieces.checked_add(other.sound_pieces)
   length = try @length.checked_add(other.length)
-  excess = try @excess.checked_add(other.excess)
   runs = try @runs.checked_add(other.runs)
-  Totals { sound: @sound + other.sound, length, excess, runs }
+  Totals { sound_pieces, length, runs }
 }
 
 // Workers add runs in any order, and it makes no difference, even to whether the sum fits.
@@ -59,15 +64,12 @@ pub proof fn order_is_ignored(start: Totals, runs: [Totals], reordered: [Totals]
 
 // However many runs are added, the totals are their sums, unless one of those doesn't fit.
 pub proof fn adding_is_exact(start: Totals, runs: [Totals]) {
+  spec pieces = start.sound_pieces + runs.sum(run => run.sound_pieces)
   spec length = start.length + runs.sum(run => run.length)
-  spec excess = start.excess + runs.sum(run => run.excess)
   spec count = start.runs + runs.sum(run => run.runs)
-  claim (added_in_turn(start, runs) is none) == (max(length, max(excess, count)) > Int.max_value())
+  claim (added_in_turn(start, runs) is none) == (max(pieces, max(length, count)) > Int.max_value())
   claim if added_in_turn(start, runs) is some(sum) {
-    sum.sound == start.sound + runs.sum(run => run.sound)
-      and sum.length == length
-      and sum.excess == excess
-      and sum.runs == count
+    sum.sound_pieces == pieces and sum.length == length and sum.runs == count
   }
 
   if runs.size > 0 { adding_is_exact(start, runs[..runs.size - 1]) }
@@ -79,15 +81,15 @@ spec fn added_in_turn(start: Totals, runs: [Totals]) -> Totals? {
 }
 
 // Returns the RQD, with a half rounded up, or none for a domain that has no core. Dividing the sums
-// is the same as averaging the runs' grades with their lengths as weights.
+// weights each run by its length.
 pub fn Totals.grade(self) -> Percent? {
   claim (result is none) == (@length == 0)
   claim if result is some(grade) { 0 <= grade <= 100 }
   claim if result is some(grade) {
-    -@length < 2 * (grade.units * @length - 1000 * @sound) <= @length
+    -@length < 2 * (grade.units * @length - 1000 * @sound()) <= @length
   }
 
   if @length == 0 { return none }
-  tenths = @sound.mul_div(1000, @length, :half_up) else panic("sound is at most length")
+  tenths = @sound().mul_div(1000, @length, :half_up) else panic("sound is at most length")
   Percent.units(tenths)
 }

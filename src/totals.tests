@@ -13,16 +13,20 @@ test printed_grade {
 
 test "a long run weighs more than a short one" {
   both = Totals.of_run(3000, 3000).plus(Totals.of_run(1000, 0))
-  expect both == Totals { sound: 3000, length: 4000, runs: 2 }
+  expect both == Totals { sound_pieces: 3000, length: 4000, runs: 2 }
   expect both?.grade() == 75.0
 }
 
-test "sound length stops at the domain's length of the run" {
-  expect Totals.of_run(900, 1000) == Totals { sound: 900, length: 900, excess: 100, runs: 1 }
+test "sound length stops at the domain's total length, and not at its part of one run" {
+  overfull = Totals.of_run(900, 1000)
+  expect (overfull.sound(), overfull.excess()) == (900, 100)
+  both = overfull.plus(Totals.of_run(500, 0))
+  expect (both?.sound(), both?.excess()) == (1000, 0)
 }
 
 test "the largest totals have a grade, and can't grow" {
   largest = Totals.of_run(Int.max_value(), Int.max_value())
   expect largest.grade() == 100.0
   expect largest.plus(Totals.of_run(1, 0)) is none
+  expect Totals.of_run(1, Int.max_value()).plus(Totals.of_run(1, 1)) is none
 }

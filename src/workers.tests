@@ -5,7 +5,7 @@ fn tally_rows(intervals: Str, pieces: Str) -> List<(Int, Int, Int)> {
     logs.parse("hole,run_from_mm,run_to_mm,piece_from_mm,piece_to_mm\n{pieces}"),
   )
 
-  all_totals.map(totals => (Int(totals.sound), Int(totals.length), Int(totals.runs)))
+  all_totals.map(totals => (Int(totals.sound()), Int(totals.length), Int(totals.runs)))
 }
 
 test "the totals are the same however the workers take turns" {
