@@ -47,6 +47,15 @@ test "solid rock is 100% sound, wherever the boundaries cross its pieces" with s
   })
 }
 
+test "a no-break space after a name doesn't make a second domain" with scenarios {
+  with_example(() => {
+    write_file("domains", domains_header + "A,0,500,granite\nA,500,1000,granite\u{a0}\n")
+    write_file("pieces", log_header + "A,0,1000,0,500\n")
+    expect run_command("domains pieces")
+      == CommandResult { stdout: grades_header + "granite,50.0,500,1000,1\n" }
+  })
+}
+
 test "a domain with no core has no grade, and its name is safe in a spreadsheet" with scenarios {
   with_example(() => {
     write_file("domains", domains_header + "A,0,9,\"tuff, red\"\nA,9,20,=1+1\n")
