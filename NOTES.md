@@ -39,7 +39,8 @@
   piece is refused as an overlap.
 - A depth can't be negative, and a run, a piece or an interval has to end below its start.
 - A file that has two columns with the same name is refused, even if neither is needed.
-- Names are compared exactly, case included, once the spaces around them are dropped.
+- Names are compared exactly, case included, once the spaces around them are dropped. That covers
+  all of Unicode's spaces, such as the no-break space.
 - Half a tenth of a percent is rounded up.
 - A domain's name that a spreadsheet would run as a formula is printed with `'` before it.
 - Only one mistake is reported in each attempt.

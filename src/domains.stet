@@ -23,8 +23,8 @@ pub fn parse(text: Str) -> Domains {
 
     span = sheet.span_of("interval", row.from_mm, row.to_mm)
     next_id = ids.size
-    domain = ids.get_or_insert(row.domain, next_id)
-    listed.get_or_insert(row.hole, []).push(Interval { span, domain })
+    domain = ids.get_or_insert(row.domain.trimmed, next_id)
+    listed.get_or_insert(row.hole.trimmed, []).push(Interval { span, domain })
   })
 
   if ids.is_empty() { fail Mistake { message: "there are no domain intervals" } }

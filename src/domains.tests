@@ -48,3 +48,11 @@ test "names that differ only in case are different names" {
   expect describe(text) == "A: 0-5 tuff, 5-9 Tuff; a: 0-5 tuff"
   expect parse(text).names == ["tuff", "Tuff"]
 }
+
+test "any kind of space is dropped around a name or a heading, and kept inside a name" {
+  gap = each(" ", "\t", "\u{a0}", "\u{2009}", "\u{202f}", "\u{3000}")
+  text = "hole,from_mm,to_mm,{gap}domain{gap}\nA,0,5,red{gap}tuff\n{gap},,,\n"
+    + "{gap}A{gap},5,9,{gap}red{gap}tuff{gap}\n"
+  expect describe(text) == "A: 0-5 red{gap}tuff, 5-9 red{gap}tuff"
+  expect refusal("A,0,5,{gap}") == "domain: can't be blank, on line 2"
+}

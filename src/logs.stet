@@ -26,7 +26,8 @@ pub fn parse(text: Str) -> List<Hole> {
   var holes = Map<Text, Hole>()
   sheet.each_row<Row>(text, row => {
     run = sheet.span_of("run", row.run_from_mm, row.run_to_mm)
-    edit hole = holes.get_or_insert_by(row.hole, () => Hole { name: row.hole })
+    name = row.hole.trimmed
+    edit hole = holes.get_or_insert_by(name, () => Hole { name })
     edit pieces = hole.pieces_by_run.get_or_insert(run, [])
     if row.piece() is some(piece) {
       if not run.contains(piece) {

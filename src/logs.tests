@@ -26,7 +26,8 @@ test "a log that's given twice is never counted twice" {
 }
 
 test "a hole's name is compared exactly, once the spaces around it are dropped" {
-  expect describe(["A,0,900,,\na,0,900,,", " A ,900,1500, , "])
+  gap = each(" ", "\u{a0}")
+  expect describe(["A,0,900,,\na,0,900,,", "{gap}A{gap},900,1500, , "])
     == "A: 0-900 [], 900-1500 []; a: 0-900 []"
 }
 

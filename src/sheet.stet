@@ -1,18 +1,32 @@
 // What the two kinds of input file have in common. Both are CSV with a header.
 import csv
+import unicode
 import ./span { Span, are_apart, are_in_order }
 import ./totals { Millimetres }
 
 // Something that's wrong with the input, in words for whoever has to mend it.
 pub data Mistake { message: Text }
 
-// The name of a hole or a domain.
-pub type Name = Text where not it.is_empty(), "can't be blank"
+// The name of a hole or a domain, without the spaces around it, which may be any of Unicode's.
+pub type Name { pub readonly trimmed: Text }
+
+pub Name is Shown {
+  fn text(self) -> Text { @trimmed }
+}
+
+pub Name is FromText {
+  misfit = "can't be blank"
+
+  fn read(text: Str) -> Name? {
+    trimmed = unicode.trim(text)
+    if trimmed.is_empty() { none } else { Name { trimmed } }
+  }
+}
 
 // Calls `handle` with each row that isn't blank. A mistake that it finds is given the row's line.
 pub fn each_row<Row: csv.Csv + Owned>(text: Str, handle: fn(Row) fails Mistake) {
   var reader = csv.named_reader(text, ',') catch e { fail Mistake { message: "{e}" } }
-  reader.rename_columns(name => name.trim()) catch e { fail Mistake { message: "{e}" } }
+  reader.rename_columns(name => unicode.trim(name)) catch e { fail Mistake { message: "{e}" } }
 
   // Decoding would only miss a column once there's a row, so an empty file would pass.
   for column in csv.column_names<Row>() {
@@ -20,7 +34,7 @@ pub fn each_row<Row: csv.Csv + Owned>(text: Str, handle: fn(Row) fails Mistake) 
   }
 
   while reader.next() catch e { fail Mistake { message: "{e}" } } {
-    if reader.row.all(cell => cell.is_blank()) { continue }
+    if reader.row.all(cell => unicode.trim(cell).is_empty()) { continue }
     row = reader.decode<Row>(csv.RecordOptions { trim_cells: true }) catch e {
       fail Mistake { message: "{e}" }
     }
