@@ -1,7 +1,7 @@
 #!/usr/bin/env python3
 # Checks that the built program's time depends on how many rows it's given, and not on how they're
 # shared among holes, runs and intervals. Every project here has the same pieces, of 100 mm each.
-import collections, os, resource, subprocess
+import collections, itertools, os, resource, subprocess
 
 PIECES = 100_000
 
@@ -44,5 +44,15 @@ def time_project(hole, run, interval, domain_count):
 # Processor time is compared with an ordinary project's, so a slow or busy machine doesn't matter.
 limit = 1 + 30 * time_project(hole=2000, run=20, interval=50, domain_count=3)
 
-seconds = time_project(hole=PIECES, run=1, interval=1, domain_count=3)
-assert seconds <= limit, f"one long hole took {seconds:.1f} s, and the limit is {limit:.1f} s"
+too_slow = []
+for hole, run, interval in itertools.product([1, 100, PIECES], repeat=3):
+    for domain_count in [3, PIECES]:
+        # The runtime checks each use of the ledger against all the keys that its run holds, so a
+        # single run through 100,000 different domains is slow. README.md says so.
+        if max(run, interval) > hole or min(run // interval, domain_count) == PIECES:
+            continue
+        seconds = time_project(hole, run, interval, domain_count)
+        if seconds > limit:
+            too_slow.append(f"{hole=} {run=} {interval=} {domain_count=}: {seconds:.1f} s")
+
+assert not too_slow, f"the limit is {limit:.1f} s\n" + "\n".join(too_slow)
