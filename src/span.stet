@@ -10,16 +10,14 @@ pub Span is Shown {
 
 pub fn Span.length(self) -> Millimetres { @to - @from }
 
-pub fn Span.overlaps(self, other: Span) -> Bool { @from < other.to and other.from < @to }
-
 pub fn Span.contains(self, other: Span) -> Bool { @from <= other.from and other.to <= @to }
 
 // A midpoint that's exactly on a boundary belongs to the deeper side.
-pub fn Span.holds_midpoint_of(self, piece: Span) -> Bool {
+pub fn Span.has_midpoint_above(self, depth: Millimetres) -> Bool {
   // Rounding half a millimetre down never takes the midpoint across a boundary.
-  claim result == (2 * @from <= piece.from + piece.to < 2 * @to)
+  claim result == (@from + @to < 2 * depth)
 
-  @from <= piece.from + piece.length() / 2 < @to
+  @from + @length() / 2 < depth
 }
 
 // The claims' terms follow.

@@ -58,7 +58,8 @@ pub fn Run.split(self, intervals: Intervals) -> Map<DomainId, Part> {
   }
 
   var parts = Map<DomainId, Part>(), reached = @span.from
-  for at, interval in intervals {
+  first = intervals.partition_point(each => each.span.to <= @span.from)
+  for at in first..intervals.size {
     invariant @span.from <= reached <= @span.to
     invariant parts.values().sum(part => part.length) == reached - @span.from
     invariant parts.values().sum(part => part.sound_pieces)
@@ -72,7 +73,12 @@ pub fn Run.split(self, intervals: Intervals) -> Map<DomainId, Part> {
     invariant every depth in @span.from..reached { is_in_a_domain(depth, intervals) }
     invariant reached == @span.from or (at > 0 and reached <= intervals[at - 1].span.to)
 
-    if not interval.span.overlaps(@span) { continue }
+    interval = intervals[at]
+    if interval.span.from >= @span.to {
+      proof ignores_those_below(self, intervals, at)
+      break
+    }
+
     if interval.span.from > reached {
       prove not is_in_a_domain(reached, intervals)
       fail Gap { span: Span { from: reached, to: interval.span.from } }
@@ -95,9 +101,18 @@ pub fn Run.split(self, intervals: Intervals) -> Map<DomainId, Part> {
 fn Run.sound_pieces_in(self, interval: Span) -> Millimetres {
   claim result == sound_between(@pieces, interval.from, interval.to)
 
-  @pieces.sum(piece => {
-    counts = piece.length() >= shortest_sound_piece and interval.holds_midpoint_of(piece)
-    if counts { piece.length() } else { 0 }
+  first = @pieces.partition_point(piece => piece.has_midpoint_above(interval.from))
+  end = @pieces.partition_point(piece => piece.has_midpoint_above(interval.to))
+  prove sound_between(@pieces[..first], interval.from, interval.to) == 0
+  prove sound_between(@pieces[end..], interval.from, interval.to) == 0
+  prove first <= end
+  prove sound_between(@pieces[first..end], interval.from, interval.to)
+    == @pieces[first..end].sum(sound_length)
+  prove @pieces[..] == @pieces[..first] + @pieces[first..end] + @pieces[end..]
+  @pieces[first..end].sum(piece => if piece.length() >= shortest_sound_piece {
+    piece.length()
+  } else {
+    0
   })
 }
 
@@ -164,4 +179,19 @@ proof fn pieces_fit(pieces: [Span], top: Int, bottom: Int) {
   claim pieces.sum(sound_length) <= bottom - top
 
   if pieces.last() is some(last) { pieces_fit(pieces[..pieces.size - 1], top, last.from) }
+}
+
+proof fn ignores_those_below(run: Run, intervals: Intervals, at: Int) {
+  require 0 <= at < intervals.size, intervals[at].span.from >= run.span.to
+  claim every domain: DomainId {
+    length_in(domain, run.span, intervals) == length_in(domain, run.span, intervals[..at])
+      and sound_in(domain, run.pieces, intervals) == sound_in(domain, run.pieces, intervals[..at])
+  }
+
+  prove every each in intervals[at..] { each.span.from >= run.span.to }
+  prove every each in intervals[at..] {
+    sound_between(run.pieces, each.span.from, each.span.to) == 0
+  }
+
+  prove intervals[..] == intervals[..at] + intervals[at..]
 }
