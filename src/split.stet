@@ -103,17 +103,11 @@ fn Run.sound_pieces_in(self, interval: Span) -> Millimetres {
 
   first = @pieces.partition_point(piece => piece.has_midpoint_above(interval.from))
   end = @pieces.partition_point(piece => piece.has_midpoint_above(interval.to))
+  inside = @pieces[first..end]
   prove sound_between(@pieces[..first], interval.from, interval.to) == 0
   prove sound_between(@pieces[end..], interval.from, interval.to) == 0
-  prove first <= end
-  prove sound_between(@pieces[first..end], interval.from, interval.to)
-    == @pieces[first..end].sum(sound_length)
-  prove @pieces[..] == @pieces[..first] + @pieces[first..end] + @pieces[end..]
-  @pieces[first..end].sum(piece => if piece.length() >= shortest_sound_piece {
-    piece.length()
-  } else {
-    0
-  })
+  prove sound_between(inside, interval.from, interval.to) == inside.sum(sound_length)
+  inside.sum(piece => if piece.length() >= shortest_sound_piece { piece.length() } else { 0 })
 }
 
 // The claims' terms follow. They're written from the spec, and share nothing with the code above.
@@ -181,6 +175,7 @@ proof fn pieces_fit(pieces: [Span], top: Int, bottom: Int) {
   if pieces.last() is some(last) { pieces_fit(pieces[..pieces.size - 1], top, last.from) }
 }
 
+// An interval that starts below a run has none of it, and nor do those after that one.
 proof fn ignores_those_below(run: Run, intervals: Intervals, at: Int) {
   require 0 <= at < intervals.size, intervals[at].span.from >= run.span.to
   claim every domain: DomainId {
@@ -188,10 +183,7 @@ proof fn ignores_those_below(run: Run, intervals: Intervals, at: Int) {
       and sound_in(domain, run.pieces, intervals) == sound_in(domain, run.pieces, intervals[..at])
   }
 
-  prove every each in intervals[at..] { each.span.from >= run.span.to }
   prove every each in intervals[at..] {
     sound_between(run.pieces, each.span.from, each.span.to) == 0
   }
-
-  prove intervals[..] == intervals[..at] + intervals[at..]
 }
