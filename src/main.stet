@@ -25,12 +25,23 @@ Options is cli.Cli {
 
 // Reads a file, and puts its name on any mistake in it.
 fn read<T: Owned>(file: cli.File, parse: fn(Str) -> T fails Mistake) -> T {
+  claim if succeeds { io.read_text never failed }
+
   text = io.read_text(file.path())
   parse(text) catch e { fail Mistake { message: "{file.text()}: {e.message}" } }
 }
 
 fn tally_files(options: Options) -> List<report.Domain> {
   claim if succeeds { workers.tally returned _ and read never failed }
+
+  // Every log is read, and each step is given all that the one before it returned.
+  claim if succeeds { read.calls.size == 1 + options.logs.size }
+  claim before logs.merge(given) { given.size == options.logs.size }
+  claim before workers.tally(_, given) {
+    last logs.merge returned merged and identical(merged, given)
+  }
+
+  claim before report.by_name(_, given) { last workers.tally returned totals and totals == given }
 
   if options.workers is some(count) { cores.at_most(count) }
   project = read(options.domains, domains.parse)
@@ -42,6 +53,7 @@ fn main() -> u8 {
   // No grades are printed unless the whole project was read and tallied.
   claim before io.with_stdout(_) { tally_files returned _ }
   claim never uses Stdout except [io.with_stdout, cli.read, cli.report]
+  claim before report.grades(given) { last tally_files returned all and all == given }
 
   options = cli.read<Options>("rqd") catch e { return cli.report(e) }
   tallied = tally_files(options) catch e {

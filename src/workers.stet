@@ -21,6 +21,14 @@ pub fn tally(domains: Domains, holes: [Hole]) -> List<Totals> {
     every hole in holes { is_consistent(hole, domains) }
   }
 
+  // Nothing is refused but by one of the holes.
+  claim if fails { process_all failed _ }
+
+  // The result is the ledger's, which has an entry for each domain and is read after the last hole.
+  claim before ledger.new(count) { count == domains.names.size }
+  claim before ledger.snapshot(_) { process_all returned _ }
+  claim if succeeds { ledger.snapshot(domains.names.size) returned result }
+
   tallied = with Ledger = ledger.new(domains.names.size) {
     process_all(domains, holes)
     ledger.snapshot(domains.names.size)
