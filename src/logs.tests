@@ -31,6 +31,11 @@ test "a hole's name is compared exactly, once the spaces around it are dropped" 
     == "A: 0-900 [], 900-1500 []; a: 0-900 []"
 }
 
+test "a depth may end in .0, but not in .000, which may be metres or mark the thousands" {
+  expect describe(["A,0,900.0,0.0,500.0"]) == "A: 0-900 [0-500]"
+  expect describe(["A,0,3.000,,"]) == "run_to_mm: must be a whole number, on line 2"
+}
+
 fn refusal(rows: Str) -> Text { describe([rows]) }
 
 test refusal {

@@ -1,5 +1,5 @@
 // These tests run the real main on a simulated machine.
-import server/scenarios { CommandResult, run_command, start_command, write_file }
+import server/scenarios { CommandResult, main_host, run_command, start_command, write_file }
 
 const example_domains: [u8] = embed "../example/domains.csv"
 const example_pieces: [u8] = embed "../example/pieces.csv"
@@ -44,6 +44,16 @@ test "solid rock is 100% sound, wherever the boundaries cross its pieces" with s
     expect run_command("domains pieces") == CommandResult {
       stdout: grades_header + "dyke,100.0,1000,1000,2\ngranite,100.0,1000,1000,2\n",
     }
+  })
+}
+
+test "a thin fault gains the whole of a piece whose midpoint it holds" with scenarios {
+  with_example(() => {
+    intervals = "A,0,475,granite\nA,475,525,fault\nA,525,1000,granite\nA,1000,2950,fault\n"
+    write_file("domains", domains_header + intervals)
+    write_file("pieces", log_header + "A,0,1000,0,1000\nA,1000,2950,,\n")
+    expect run_command("domains pieces")
+      == CommandResult { stdout: grades_header + "fault,50.0,1000,2000,2\ngranite,0.0,0,950,1\n" }
   })
 }
 
@@ -93,6 +103,15 @@ test "a log that isn't UTF-8 exits with 2, and prints no grades" with scenarios 
   with_example(() => {
     write_file("more", concat([log_header, [0xe9], ",0,10,,\n"]))
     expect run_command("domains pieces more") == refusal(2, "\"more\": it isn't UTF-8 text")
+  })
+}
+
+test "a file that can't be read exits with 2, and is never taken for an empty one" with scenarios {
+  with_example(() => {
+    write_file("more", log_header)
+    file = each("domains", "pieces", "more")
+    main_host().edit_disk(disk => { disk.denied = [file] })
+    expect run_command("domains pieces more") == refusal(2, "\"{file}\": access is denied")
   })
 }
 
