@@ -34,8 +34,12 @@ fn read<T: Owned>(file: cli.File, parse: fn(Str) -> T fails Mistake) -> T {
 fn tally_files(options: Options) -> List<report.Domain> {
   claim if succeeds { workers.tally returned _ and read never failed }
 
-  // Every log is read, and each step is given all that the one before it returned.
+  // Every log is read, and no log, hole or total is dropped on its way to the next step.
   claim if succeeds { read.calls.size == 1 + options.logs.size }
+  claim if succeeds {
+    every log in options.logs { read(file: log) returned _ }
+  }
+
   claim before logs.merge(given) { given.size == options.logs.size }
   claim before workers.tally(_, given) {
     last logs.merge returned merged and identical(merged, given)
