@@ -15,6 +15,13 @@
    or weathered pieces have to be left out of the log.
 3. **What of core that lies in no domain?** It's refused, since the parts of that run couldn't add
    up to its length.
+4. **Should a hole that has intervals and no log be pointed out?** It's taken to be not yet logged,
+   and nothing is said. So a log that's left off the command line gives grades without that hole.
+   The alternative is a note on standard error, or a refusal.
+5. **Should odd names be refused?** Names that differ only in case, in an invisible character or in
+   how an accent is encoded are different domains, with a row each. A control character in a name is
+   printed as it is, so a domains file from a stranger could garble a terminal. The alternative is
+   to refuse such names.
 
 ## Rules that must always hold
 
@@ -37,11 +44,13 @@
   intervals is refused.
 - Rows with the same hole and run depths are one run, so repeating a run adds no length. A repeated
   piece is refused as an overlap.
+- A depth may be written as 500.0, so metres such as 3.00 are read as 3 mm. 3.000 is refused.
 - A depth can't be negative, and a run, a piece or an interval has to end below its start.
 - A file that has two columns with the same name is refused, even if neither is needed.
 - Names are compared exactly, case included, once the spaces around them are dropped. That covers
   all of Unicode's spaces, such as the no-break space.
 - Half a tenth of a percent is rounded up.
 - A domain's name that a spreadsheet would run as a formula is printed with `'` before it.
-- Only one mistake is reported in each attempt.
+- Only one mistake is reported in each attempt. If several logs are bad or can't be read, which one
+  is reported, and so whether the exit code is 1 or 2, can depend on the workers.
 - Totals that would pass 2^63 - 1 mm are refused.

@@ -34,17 +34,21 @@ question in [NOTES.md](NOTES.md).
 
 The exit code is 1 for a mistake in the input, such as an overlap, a piece outside its run or core
 in no domain. It's 2 for a wrong command line or a file that can't be read, and 3 if the output
-can't be written.
+can't be written, or 141 if its reader has gone.
+
+The time grows in step with the number of rows, unless a single run crosses tens of thousands of
+different domains. One that crosses 100,000 takes a few seconds.
 
 ## What's proved, and what's tested
 
-The proofs begin once the files' rows have been read, and end at the totals that each hole writes.
-They're about calls that finish, so they don't rule out a crash.
+The proofs don't cover reading rows from a file, combining several workers' writes, or wording the
+output. They're about calls that finish, so they don't rule out a crash.
 
 Proved, for every input:
 
-- Joining the logs keeps every run and piece, and adds none. A hole is then processed exactly once,
-  with each of its runs and pieces once.
+- Every log on the command line is read, and no grades are printed if one can't be.
+- Joining the logs keeps every run and piece, and adds none. Each hole is then processed exactly
+  once, with each of its runs and pieces once.
 - The parts of a split run add up exactly to its length, and each domain's part is just the
   millimetres that lie in that domain.
 - The split gives each piece of 100 mm or more to the domain that holds its midpoint, exactly once,
@@ -53,6 +57,7 @@ Proved, for every input:
   domain. If a total wouldn't fit, it writes nothing.
 - So what a hole adds to each domain's sound pieces, total length and run count is just that
   domain's share, and the lengths that it adds come to all of its core.
+- The totals that go to the report are read from the ledger after the last hole has finished.
 - Any number of runs, added one after another, give the same totals in any order.
 - A domain's sound length never exceeds its total length. Sound core is left out only if the whole
   domain is already 100% sound.
@@ -77,4 +82,6 @@ Only tested:
 - Reading the files' rows, and refusing a bad row or intervals that overlap. Slips are made in the
   generated projects, and the command has to refuse just those in which the model finds a mistake,
   with a message that's true.
-- Passing each step's result on to the next, and printing the results.
+- A project is refused only if one of its files or holes is.
+- The time for long holes and long runs. A script times the same pieces in projects of many shapes.
+- Passing on what was read from each file, and printing the results.
