@@ -2,26 +2,7 @@
 
 ## Open questions about the spec
 
-1. **What if a domain's sound pieces are longer than all of its core?** A piece goes whole to the
-   domain that holds its midpoint, but sound length never exceeds total length. Take a project of
-   one run from 0 to 1000 mm that is one piece, with a boundary at 900. The upper domain has 900 mm
-   of core, and a piece of 1000 mm.
-   *Decided:* the domain's sound length stops at its total length, here 900 mm, and the command says
-   how much it left out. Nothing is left out of a domain that's under 100%. So a 50 mm fault that
-   holds the midpoint of a 1000 mm piece gains all 1000 mm, which can flatter a domain that has
-   little core. The alternative is to limit each part of a run to 100%. That never flatters, but it
-   grades thin domains far too low: 58% in place of 99.8%, in a trial on massive rock.
-2. **Is every piece of 100 mm or more sound?** The logs give only depths, so it's taken to be. Soft
-   or weathered pieces have to be left out of the log.
-3. **What of core that lies in no domain?** It's refused, since the parts of that run couldn't add
-   up to its length.
-4. **Should a hole that has intervals and no log be pointed out?** It's taken to be not yet logged,
-   and nothing is said. So a log that's left off the command line gives grades without that hole.
-   The alternative is a note on standard error, or a refusal.
-5. **Should odd names be refused?** Names that differ only in case, in an invisible character or in
-   how an accent is encoded are different domains, with a row each. A control character in a name is
-   printed as it is, so a domains file from a stranger could garble a terminal. The alternative is
-   to refuse such names.
+None.
 
 ## Rules that must always hold
 
@@ -33,15 +14,28 @@
 4. The sound and total lengths of all the domains that a run touches change as one step.
 5. The final totals are the same whatever the number of workers.
 6. Logs that contradict themselves or the domains are refused, and no grades are printed.
+7. Whenever grades are printed, every hole in the domains file is either counted in them or named as
+   having no log, and never both, whatever the number of workers.
+8. No grades are printed from a project in which a hole's or a domain's name is blank or holds a
+   hidden character: a control character, any of Unicode's spaces but the plain one, or a character
+   that Unicode calls default ignorable.
 
 ## Other rules
 
+- The limit on sound length applies to a domain's total, and not to each run. So a 50 mm fault that
+  holds the midpoint of a 1000 mm piece gains all 1000 mm, unless that takes it over 100%.
+- Every piece of 100 mm or more is sound, since the logs give only depths. Soft or weathered pieces
+  have to be left out of the log.
+- Core that lies in no domain is refused.
 - A midpoint that's exactly on a boundary belongs to the deeper domain.
 - A piece is judged by its whole length, even if a boundary crosses it.
 - A run may cross several boundaries. If it meets one domain twice, those stretches are one part.
 - Lost core inside a run counts toward total length. Depths between runs don't count at all.
 - A hole may have intervals and no log, but not a log and no intervals. A domains file with no
   intervals is refused.
+- When grades are printed, the holes that have intervals and no row in any log are named in one line
+  on standard error, after any other notes. A row with no piece counts as a log.
+- That line gives each name as it is, with no quotes even if it holds a comma.
 - Rows with the same hole and run depths are one run, so repeating a run adds no length. A repeated
   piece is refused as an overlap.
 - A depth may be written as 500.0, so metres such as 3.00 are read as 3 mm. 3.000 is refused.
@@ -49,6 +43,9 @@
 - A file that has two columns with the same name is refused, even if neither is needed.
 - Names are compared exactly, case included, once the spaces around them are dropped. That covers
   all of Unicode's spaces, such as the no-break space.
+- A name is only searched for hidden characters once those spaces are dropped. The message gives the
+  first one's code, and never the character. Ignored columns may hold anything.
+- A message about a row gives the line on which that row starts.
 - Half a tenth of a percent is rounded up.
 - A domain's name that a spreadsheet would run as a formula is printed with `'` before it.
 - Only one mistake is reported in each attempt. If several logs are bad or can't be read, which one

@@ -29,8 +29,8 @@ There's a row for each domain, in order of name. A split run counts as one run i
 it touches. The grade is rounded to one decimal, and is empty for a domain that has no core.
 
 Pieces that cross boundaries can give a domain more sound core than its total length. The domain
-then counts as 100% sound, and a note on standard error says how much was left out. See the first
-question in [NOTES.md](NOTES.md).
+then counts as 100% sound, and a note on standard error says how much was left out.
+[NOTES.md](NOTES.md) has the finer rules.
 
 The exit code is 1 for a mistake in the input, such as an overlap, a piece outside its run or core
 in no domain. It's 2 for a wrong command line or a file that can't be read, and 3 if the output

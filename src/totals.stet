@@ -22,7 +22,7 @@ pub fn Totals.of_run(length: Millimetres, sound_pieces: Millimetres) -> Totals {
   Totals { sound_pieces, length, runs: 1 }
 }
 
-// Returns the domain's sound length (NOTES.md, question 1).
+// Returns the domain's sound length, which stops at its total length.
 pub fn Totals.sound(self) -> Millimetres {
   claim result <= @length and result <= @sound_pieces
 
