@@ -12,7 +12,7 @@ fn describe(text: Str) -> Text {
 test "intervals come in any order, and holes share domains by name" {
   text = header + "A,500,900,fault\nB,0,70,granite\nA,0,500,granite\n"
   expect describe(text) == "A: 0-500 granite, 500-900 fault; B: 0-70 granite"
-  expect parse(text).names == ["fault", "granite"]
+  expect parse(text).names.map(name => name.trimmed) == ["fault", "granite"]
 }
 
 test "a spreadsheet's export is read" {
@@ -46,7 +46,7 @@ test "two columns with one name are refused, since they could disagree" {
 test "names that differ only in case are different names" {
   text = header + "A,0,5,tuff\nA,5,9,Tuff\na,0,5,tuff\n"
   expect describe(text) == "A: 0-5 tuff, 5-9 Tuff; a: 0-5 tuff"
-  expect parse(text).names == ["tuff", "Tuff"]
+  expect parse(text).names.map(name => name.trimmed) == ["tuff", "Tuff"]
 }
 
 test "any kind of space is dropped around a name or a heading, and kept inside a name" {

@@ -17,17 +17,16 @@ data Row {
 Row is csv.Csv
 
 // Each of a hole's runs with its pieces, in the order that they were read.
-pub type Hole { pub readonly name: Text, pub readonly pieces_by_run: Map<Span, List<Span>> = Map() }
+pub type Hole { pub readonly name: Name, pub readonly pieces_by_run: Map<Span, List<Span>> = Map() }
   claim every run, pieces in @pieces_by_run {
     every piece in pieces { run.from <= piece.from and piece.to <= run.to }
   }
 
 pub fn parse(text: Str) -> List<Hole> {
-  var holes = Map<Text, Hole>()
+  var holes = Map<Name, Hole>()
   sheet.each_row<Row>(text, row => {
     run = sheet.span_of("run", row.run_from_mm, row.run_to_mm)
-    name = row.hole.trimmed
-    edit hole = holes.get_or_insert_by(name, () => Hole { name })
+    edit hole = holes.get_or_insert_by(row.hole, () => Hole { name: row.hole })
     edit pieces = hole.pieces_by_run.get_or_insert(run, [])
     if row.piece() is some(piece) {
       if not run.contains(piece) {
@@ -57,23 +56,23 @@ pub fn merge(take logs: List<List<Hole>>) -> List<Hole> {
   }
 
   // It has the runs that the logs have, and no others.
-  claim every name: Text, run: Span {
+  claim every name: Name, run: Span {
     has_run(result, name, run) == logs.any(log => has_run(log, name, run))
   }
 
   // A piece is there as often as it was logged, so a repeat is still there to be refused.
-  claim every name: Text, run: Span, piece: Span {
+  claim every name: Name, run: Span, piece: Span {
     times_logged(result, name, run, piece) == logs.sum(log => times_logged(log, name, run, piece))
   }
 
-  var holes = Map<Text, Hole>()
+  var holes = Map<Name, Hole>()
   for done, log in take logs {
     invariant every name, hole in holes { hole.name == name }
-    invariant every name: Text, run: Span {
+    invariant every name: Name, run: Span {
       has_run(holes.values(), name, run) == (old logs)[..done].any(each => has_run(each, name, run))
     }
 
-    invariant every name: Text, run: Span, piece: Span {
+    invariant every name: Name, run: Span, piece: Span {
       times_logged(holes.values(), name, run, piece)
         == (old logs)[..done].sum(each => times_logged(each, name, run, piece))
     }
@@ -81,12 +80,12 @@ pub fn merge(take logs: List<List<Hole>>) -> List<Hole> {
     spec earlier = holes.values()
     for at, logged in log {
       invariant every name, hole in holes { hole.name == name }
-      invariant every name: Text, run: Span {
+      invariant every name: Name, run: Span {
         has_run(holes.values(), name, run)
           == (has_run(earlier, name, run) or has_run(log[..at], name, run))
       }
 
-      invariant every name: Text, run: Span, piece: Span {
+      invariant every name: Name, run: Span, piece: Span {
         times_logged(holes.values(), name, run, piece)
           == times_logged(earlier, name, run, piece) + times_logged(log[..at], name, run, piece)
       }
@@ -152,10 +151,10 @@ fn Hole.run_at(self, span: Span) -> Run {
 
 pub spec fn Hole.pieces_of(self, run: Span) -> [Span] { @pieces_by_run.get(run) else [] }
 
-spec fn has_run(holes: [Hole], name: Text, run: Span) -> Bool {
+spec fn has_run(holes: [Hole], name: Name, run: Span) -> Bool {
   holes.any(hole => hole.name == name and hole.pieces_by_run.has(run))
 }
 
-spec fn times_logged(holes: [Hole], name: Text, run: Span, piece: Span) -> Int {
+spec fn times_logged(holes: [Hole], name: Name, run: Span, piece: Span) -> Int {
   holes.sum(hole => if hole.name == name { hole.pieces_of(run).count_of(piece) } else { 0 })
 }

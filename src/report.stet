@@ -1,11 +1,12 @@
 // Words the final totals.
 import csv
+import ./sheet { Name }
 import ./totals { Totals }
 
-pub data Domain { name: Text, totals: Totals }
+pub data Domain { name: Name, totals: Totals }
 
 // Takes each domain's name and totals, and puts them in the order that they're printed in.
-pub fn by_name(names: [Text], totals: [Totals]) -> List<Domain> {
+pub fn by_name(names: [Name], totals: [Totals]) -> List<Domain> {
   require names.size == totals.size
 
   // Every domain is there once, with its own totals.
@@ -14,7 +15,7 @@ pub fn by_name(names: [Text], totals: [Totals]) -> List<Domain> {
   claim every i in 1..result.size { result[i - 1].name <= result[i].name }
 
   var domains = List.filled_by(names.size, id => Domain { name: names[id], totals: totals[id] })
-  domains.sort_by(domain => domain.name[..])
+  domains.sort_by(domain => domain.name.trimmed[..])
   domains
 }
 
@@ -24,7 +25,7 @@ pub fn grades(domains: [Domain]) -> Text {
   sheet.write_row(["domain", "rqd_percent", "sound_mm", "total_mm", "runs"])
   for Domain { name, totals } in domains {
     grade = totals.grade()?.text() else ""
-    sheet.write_row([name, grade, "{totals.sound()}", "{totals.length}", "{totals.runs}"])
+    sheet.write_row([name.trimmed, grade, "{totals.sound()}", "{totals.length}", "{totals.runs}"])
   }
 
   sheet.take_text()

@@ -9,6 +9,9 @@ pub data Mistake { message: Text }
 
 // The name of a hole or a domain, without the spaces around it, which may be any of Unicode's.
 pub type Name { pub readonly trimmed: Text }
+  claim any c in @trimmed.chars { not c.is_space() }  // It's never blank.
+
+Name is Ordered
 
 pub Name is Shown {
   fn text(self) -> Text { @trimmed }
@@ -55,7 +58,7 @@ pub fn span_of(what: Str, from: Millimetres, to: Millimetres) -> Span {
 }
 
 // Sorts one hole's items from the top down, and refuses two that overlap. `what` is their plural.
-pub fn put_in_order<T>(hole: Str, what: Str, edit items: [T], span: fn(T) -> Span) {
+pub fn put_in_order<T>(hole: Name, what: Str, edit items: [T], span: fn(T) -> Span) {
   claim is_permutation(items, old items)
   claim succeeds == are_apart((old items).map(span))
   claim if succeeds { are_in_order(items.map(span)) }

@@ -3,7 +3,7 @@ import cores
 import ./domains { Domains }
 import ./ledger { Column, Ledger, gain, length_gained }
 import ./logs { Hole }
-import ./sheet { Mistake }
+import ./sheet { Mistake, Name }
 import ./span { Span, are_apart }
 import ./split { DomainId, Interval, Intervals, Run, is_covered, length_in, sound_in }
 import ./totals { Totals }
@@ -106,7 +106,7 @@ fn process(domains: Domains, hole: Hole) {
   }
 }
 
-fn process_run(hole: Str, run: Run, intervals: Intervals) {
+fn process_run(hole: Name, run: Run, intervals: Intervals) {
   claim if succeeds { length_gained() == run.span.to - run.span.from }
   claim if succeeds {
     every domain: DomainId, column: Column {
