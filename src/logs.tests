@@ -48,4 +48,5 @@ test refusal {
   "A,0,900,5,"                     => "a piece needs both of its depths, on line 2"
   "A,0,900,,5"                     => "a piece needs both of its depths, on line 2"
   ",0,900,,"                       => "hole: can't be blank, on line 2"
+  "A\u{200b},0,900,,"              => "hole: has the hidden character U+200B, on line 2"
 }

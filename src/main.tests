@@ -66,6 +66,36 @@ test "a no-break space after a name doesn't make a second domain" with scenarios
   })
 }
 
+test "a name with a hidden character is refused, in either kind of file" with scenarios {
+  with_example(() => {
+    write_file("pieces", log_header + "A,0,1000,0,500\n")
+    write_file("domains", domains_header + "A,0,500,granite\nA,500,1000,granite\u{200b}\n")
+    expect run_command("domains pieces")
+      == refusal(1, "domains: domain: has the hidden character U+200B, on line 3")
+    write_file("domains", domains_header + "A,0,1000,gra\u{1b}[2Jni\u{ad}te\n")
+    expect run_command("domains pieces")
+      == refusal(1, "domains: domain: has the hidden character U+001B, on line 2")
+    write_file("domains", domains_header + "DH 1,0,1000,granite\n")
+    write_file("pieces", log_header + "DH\u{a0}1,0,1000,0,500\n")
+    expect run_command("domains pieces")
+      == refusal(1, "pieces: hole: has the hidden character U+00A0, on line 2")
+  })
+}
+
+test "hidden characters may start a file, or be in an ignored column" with scenarios {
+  with_example(() => {
+    intervals = "DH 1,0,500,\u{a0}fault zone\t,\"gouge,\nwet\u{200b}\"\nDH 1,500,1000,fault zone,\n"
+      + "DH 1,1000,1400,Fault zone,\nDH 1,1400,2000,gr\u{e8}s,\n"
+    pieces = "DH 1\u{a0},0,2000,0,500\nDH 1,0,2000,1000,1100\nDH 1,0,2000,1400,1850\n"
+    write_file("domains", "\u{feff}hole,from_mm,to_mm,domain,remark\n" + intervals)
+    write_file("pieces", "\u{feff}" + log_header + pieces)
+    expect run_command("domains pieces") == CommandResult {
+      stdout: grades_header
+        + "Fault zone,25.0,100,400,1\nfault zone,50.0,500,1000,1\ngr\u{e8}s,75.0,450,600,1\n",
+    }
+  })
+}
+
 test "a domain with no core has no grade, and its name is safe in a spreadsheet" with scenarios {
   with_example(() => {
     write_file("domains", domains_header + "A,0,9,\"tuff, red\"\nA,9,20,=1+1\n")

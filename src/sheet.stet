@@ -10,6 +10,7 @@ pub data Mistake { message: Text }
 // The name of a hole or a domain, without the spaces around it, which may be any of Unicode's.
 pub type Name { pub readonly trimmed: Text }
   claim any c in @trimmed.chars { not c.is_space() }  // It's never blank.
+  claim every c in @trimmed.chars { not is_ruled_out(c) }
 
 Name is Ordered
 
@@ -18,12 +19,53 @@ pub Name is Shown {
 }
 
 pub Name is FromText {
-  misfit = "can't be blank"
+  misfit = bad_name
 
   fn read(text: Str) -> Name? {
+    // Nothing else is refused, and nothing else is changed.
+    claim (result is none)
+      == (unicode.trim(text).is_empty() or any c in unicode.trim(text).chars { is_ruled_out(c) })
+    claim if result is some(name) { name.trimmed == unicode.trim(text) }
+
     trimmed = unicode.trim(text)
-    if trimmed.is_empty() { none } else { Name { trimmed } }
+    if trimmed.is_empty() or first_hidden(trimmed) is not none { none } else { Name { trimmed } }
   }
+}
+
+// What the decoder says of any cell that isn't a Name. `explain` corrects it if that's not why.
+const bad_name = "can't be blank"
+
+// Such a character can make two names look alike, or garble a terminal.
+fn is_hidden(c: Char) -> Bool {
+  claim result == is_ruled_out(c)
+
+  is_control = c < ' ' or '\u{7f}' <= c <= '\u{9f}'
+  is_control or (c.is_space() and c != ' ') or unicode.is_default_ignorable(c)
+}
+
+fn first_hidden(text: Str) -> Char? {
+  claim (result is none) == every c in text.chars { not is_ruled_out(c) }
+
+  for c in text.chars {
+    invariant (every each in text.chars { not is_ruled_out(each) })
+      == every each in _rest.chars { not is_ruled_out(each) }
+
+    if is_hidden(c) { return c }
+  }
+
+  none
+}
+
+// Says why the reader's row couldn't be decoded.
+fn explain(error: csv.RecordError, reader: csv.Reader) -> Text {
+  if "{error.message}" == bad_name
+      and reader.get(error.column) is some(cell)
+      and first_hidden(unicode.trim(cell)) is some(hidden) {
+    code = Int(hidden).hex(4).upper_ascii()
+    return "{error.column}: has the hidden character U+{code}, on line {error.line}"
+  }
+
+  "{error}"
 }
 
 // Calls `handle` with each row that isn't blank. A mistake that it finds is given the row's line.
@@ -39,7 +81,7 @@ pub fn each_row<Row: csv.Csv + Owned>(text: Str, handle: fn(Row) fails Mistake) 
   while reader.next() catch e { fail Mistake { message: "{e}" } } {
     if reader.row.all(cell => unicode.trim(cell).is_empty()) { continue }
     row = reader.decode<Row>(csv.RecordOptions { trim_cells: true }) catch e {
-      fail Mistake { message: "{e}" }
+      fail Mistake { message: explain(e, reader) }
     }
 
     handle(row) catch e {
@@ -71,4 +113,13 @@ pub fn put_in_order<T>(hole: Name, what: Str, edit items: [T], span: fn(T) -> Sp
       fail Mistake { message: "hole {hole}: {what} {upper} and {lower} overlap" }
     }
   }
+}
+
+// The claims' terms follow.
+
+// Unicode's control characters, its other spaces but the plain one, and what it calls ignorable.
+spec fn is_ruled_out(c: Char) -> Bool {
+  Int(c) is 0..=0x1f | 0x7f..=0x9f
+    or Int(c) is 0xa0 | 0x1680 | 0x2000..=0x200a | 0x2028 | 0x2029 | 0x202f | 0x205f | 0x3000
+    or unicode.is_default_ignorable(c)
 }
