@@ -31,7 +31,9 @@ fn read<T: Owned>(file: cli.File, parse: fn(Str) -> T fails Mistake) -> T {
   parse(text) catch e { fail Mistake { message: "{file.text()}: {e.message}" } }
 }
 
-fn tally_files(options: Options) -> List<report.Domain> {
+data Tallied { domains: List<report.Domain>, unlogged: report.Unlogged }
+
+fn tally_files(options: Options) -> Tallied {
   claim if succeeds { workers.tally returned _ and read never failed }
 
   // Every log is read, and no log, hole or total is dropped on its way to the next step.
@@ -47,17 +49,39 @@ fn tally_files(options: Options) -> List<report.Domain> {
 
   claim before report.by_name(_, given) { last workers.tally returned totals and totals == given }
 
+  // Each hole in the domains file is either tallied or said to have no log, and never both.
+  claim if succeeds {
+    any workers.tally(listed, counted) returned _ {
+      result.unlogged.hole_count == listed.by_hole.size and every name, _ in listed.by_hole {
+        counted.any(hole => hole.name == name) != result.unlogged.names.has(name)
+      }
+    }
+  }
+
   if options.workers is some(count) { cores.at_most(count) }
   project = read(options.domains, domains.parse)
   holes = logs.merge(cores.map(options.logs, file => read(file, logs.parse)))
-  report.by_name(project.names, workers.tally(project, holes))
+  Tallied {
+    domains: report.by_name(project.names, workers.tally(project, holes)),
+    unlogged: report.unlogged(project, holes),
+  }
 }
+
+fn print_note(note: Str) { Log.line("rqd: {system.unquoted_line(note)}") }
 
 fn main() -> u8 {
   // No grades are printed unless the whole project was read and tallied.
   claim before io.with_stdout(_) { tally_files returned _ }
   claim never uses Stdout except [io.with_stdout, cli.read, cli.report]
-  claim before report.grades(given) { last tally_files returned all and all == given }
+  claim before report.grades(given) { last tally_files returned all and all.domains == given }
+
+  // Whenever they are, the holes with no log are pointed out.
+  claim before report.Unlogged.note(given) {
+    last tally_files returned all and all.unlogged == given
+  }
+
+  claim after io.with_stdout(_) returned _ { report.Unlogged.note called }
+  claim after report.Unlogged.note(_) returned some(line) { print_note(line) called }
 
   options = cli.read<Options>("rqd") catch e { return cli.report(e) }
   tallied = tally_files(options) catch e {
@@ -67,11 +91,12 @@ fn main() -> u8 {
     }
   }
 
-  io.with_stdout(add => add(report.grades(tallied))) catch e {
+  io.with_stdout(add => add(report.grades(tallied.domains))) catch e {
     return io.report(3, "rqd: the output is incomplete: {e}")
   }
 
-  for note in report.excess_notes(tallied) { Log.line("rqd: {system.unquoted_line(note)}") }
+  for note in report.excess_notes(tallied.domains) { print_note(note) }
+  if tallied.unlogged.note() is some(note) { print_note(note) }
 
   0
 }

@@ -57,6 +57,68 @@ test "a thin fault gains the whole of a piece whose midpoint it holds" with scen
   })
 }
 
+test "a log that's left off the command line is pointed out" with scenarios {
+  with_example(() => {
+    write_file("domains", domains_header + "A,0,1000,granite\nB,0,1000,granite\n")
+    write_file("a", log_header + "A,0,1000,0,1000\n")
+    write_file("b", log_header + "B,0,1000,,\n")
+    expect run_command("domains a b")
+      == CommandResult { stdout: grades_header + "granite,50.0,1000,2000,2\n" }
+    expect run_command("domains a") == CommandResult {
+      stdout: grades_header + "granite,100.0,1000,1000,1\n",
+      stderr: "rqd: no log for 1 of 2 holes: B\n",
+    }
+  })
+}
+
+test "holes with no log are named once each, in order of name" with scenarios {
+  with_example(() => {
+    intervals = "DH2,0,500,granite\nDH2,500,900,dyke\nDH1,0,1500,granite\nDH3,0,500,fault\n"
+    write_file("domains", domains_header + intervals + "DH10,0,700,granite\n")
+    write_file("one", log_header + "DH1,0,1500,0,600\nDH1,0,1500,600,699\n")
+    write_file("two", log_header + "DH3,0,500,,\n")
+    expect run_command("--workers {each(1, 3)} domains one two") == CommandResult {
+      stdout: grades_header + "dyke,,0,0,0\nfault,0.0,0,500,1\ngranite,40.0,600,1500,1\n",
+      stderr: "rqd: no log for 2 of 4 holes: DH10, DH2\n",
+    }
+  })
+}
+
+test "a log with no rows is no hole's log" with scenarios {
+  with_example(() => {
+    write_file("domains", domains_header + "B,0,1000,granite\nA,0,1000,granite\n")
+    write_file("pieces", log_header)
+    expect run_command("domains pieces") == CommandResult {
+      stdout: grades_header + "granite,,0,0,0\n",
+      stderr: "rqd: no log for 2 of 2 holes: A, B\n",
+    }
+  })
+}
+
+test "holes with no log come after the other notes, and are named as they are" with scenarios {
+  with_example(() => {
+    others = "\u{e9},0,9,x\n\"a, \"\"b\"\"\",0,9,x\nZ\\1,0,9,x\n=1,0,9,x\n"
+    write_file("domains", domains_header + others + "A,0,900,x\nA,900,1000,y\n")
+    write_file("pieces", log_header + "A,0,1000,0,1000\n")
+    expect run_command("domains pieces") == CommandResult {
+      stdout: grades_header + "x,100.0,900,900,1\ny,0.0,0,100,1\n",
+      stderr: "rqd: x: left out 100 mm of sound pieces, so that its grade isn't over 100%\n"
+        + "rqd: no log for 4 of 5 holes: =1, Z\\1, a, \"b\", \u{e9}\n",
+    }
+  })
+}
+
+test "a partly logged hole isn't pointed out, nor any hole of a refused project" with scenarios {
+  with_example(() => {
+    write_file("domains", domains_header + "A,0,1000,granite\nA,1000,2000,dyke\n")
+    write_file("pieces", log_header + "A,0,500,0,500\n")
+    expect run_command("domains pieces")
+      == CommandResult { stdout: grades_header + "dyke,,0,0,0\ngranite,100.0,500,500,1\n" }
+    write_file("pieces", log_header + "B,0,500,0,500\n")
+    expect run_command("domains pieces") == refusal(1, "hole B has no domain intervals")
+  })
+}
+
 test "a no-break space after a name doesn't make a second domain" with scenarios {
   with_example(() => {
     write_file("domains", domains_header + "A,0,500,granite\nA,500,1000,granite\u{a0}\n")
@@ -102,6 +164,7 @@ test "a domain with no core has no grade, and its name is safe in a spreadsheet"
     write_file("pieces", log_header)
     expect run_command("domains pieces") == CommandResult {
       stdout: grades_header + `"'=1+1","","0","0","0"` + "\n\"tuff, red\",,0,0,0\n",
+      stderr: "rqd: no log for 1 of 1 holes: A\n",
     }
   })
 }

@@ -63,6 +63,13 @@ fn graded(rows: Rows) -> CommandResult {
     }
   }
 
+  holes = Set.of(rows.intervals.map(row => row.hole)).keys()
+  unlogged = holes.filter(hole => rows.logged.all(row => row.hole != hole)).map(hole => "H{hole}")
+  if not unlogged.is_empty() {
+    stderr.add("rqd: no log for {unlogged.size} of {holes.size} holes: ")
+    stderr.add("{unlogged.sorted().join(", ")}\n")
+  }
+
   CommandResult { stdout, stderr }
 }
 

@@ -1,5 +1,7 @@
 // Words the final totals.
 import csv
+import ./domains { Domains }
+import ./logs { Hole }
 import ./sheet { Name }
 import ./totals { Totals }
 
@@ -19,6 +21,25 @@ pub fn by_name(names: [Name], totals: [Totals]) -> List<Domain> {
   domains
 }
 
+// The holes that have intervals and no log, out of `hole_count` in the domains file.
+pub data Unlogged { names: List<Name>, hole_count: Size }
+
+pub fn unlogged(project: Domains, logged: [Hole]) -> Unlogged {
+  // A hole is named just if it's in the domains file and wasn't logged.
+  claim every name: Name {
+    result.names.has(name)
+      == (project.by_hole.has(name) and not logged.any(hole => hole.name == name))
+  }
+
+  // They're in order, and none is there twice.
+  claim every i in 1..result.names.size { result.names[i - 1] < result.names[i] }
+  claim result.hole_count == project.by_hole.size
+
+  logged_names = Set.of(logged.map(hole => hole.name))
+  names = project.by_hole.keys().filter(name => not logged_names.has(name)).sorted()
+  Unlogged { names, hole_count: project.by_hole.size }
+}
+
 // A domain with no core has an empty grade, since 0 would say that it's the worst of rock.
 pub fn grades(domains: [Domain]) -> Text {
   var sheet = csv.Writer.for_people(',', line_ending: :lf)
@@ -36,4 +57,13 @@ pub fn excess_notes(domains: [Domain]) -> List<Text> {
   domains.filter(domain => domain.totals.excess() > 0).map(domain => {
     "{domain.name}: left out {domain.totals.excess()} mm of sound pieces, so that its grade isn't over 100%"
   })
+}
+
+// Returns none if every hole has a log.
+pub fn Unlogged.note(self) -> Text? {
+  claim (result is none) == @names.is_empty()
+
+  if @names.is_empty() { return none }
+  listed = @names.map(name => name.trimmed[..]).join(", ")
+  "no log for {@names.size} of {@hole_count} holes: {listed}"
 }
