@@ -35,7 +35,7 @@ None.
   intervals is refused.
 - When grades are printed, the holes that have intervals and no row in any log are named in one line
   on standard error, after any other notes. A row with no piece counts as a log.
-- That line gives each name as it is, with no quotes even if it holds a comma.
+- That line puts no quotes around a name, even one that holds a comma.
 - Rows with the same hole and run depths are one run, so repeating a run adds no length. A repeated
   piece is refused as an overlap.
 - A depth may be written as 500.0, so metres such as 3.00 are read as 3 mm. 3.000 is refused.

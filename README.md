@@ -23,6 +23,15 @@ in any order, and other columns are ignored. There's a worker for each core, or 
   run with no pieces, leave the last two cells empty. A log may hold any number of holes, and a hole
   may be spread over several logs.
 
+The spaces around a hole's or a domain's name are dropped. The name is then refused if it's blank or
+holds a hidden character: a control character, any of Unicode's spaces but the plain one, or a
+character that Unicode calls default ignorable, such as a zero-width space or a soft hyphen.
+
+    rqd: domains.csv: domain: has the hidden character U+200B, on line 3
+
+All other names are compared exactly. So case, letters that look alike and two encodings of one
+accent still make separate domains.
+
 ## Output
 
 There's a row for each domain, in order of name. A split run counts as one run in each domain that
@@ -32,9 +41,17 @@ Pieces that cross boundaries can give a domain more sound core than its total le
 then counts as 100% sound, and a note on standard error says how much was left out.
 [NOTES.md](NOTES.md) has the finer rules.
 
-The exit code is 1 for a mistake in the input, such as an overlap, a piece outside its run or core
-in no domain. It's 2 for a wrong command line or a file that can't be read, and 3 if the output
-can't be written, or 141 if its reader has gone.
+A hole that has intervals but no row in any log adds nothing to the grades. So that a forgotten log
+is noticed, a last line on standard error names every such hole, and the exit code is still 0.
+
+    rqd: no log for 2 of 4 holes: DH10, DH2
+
+A hole that's only partly logged isn't pointed out. So if a hole is spread over several logs, one of
+them can still be left off with nothing said.
+
+The exit code is 1 for a mistake in the input, such as a bad name, an overlap, a piece outside its
+run or core in no domain. It's 2 for a wrong command line or a file that can't be read, and 3 if the
+output can't be written, or 141 if its reader has gone.
 
 The time grows in step with the number of rows, unless a single run crosses tens of thousands of
 different domains. One that crosses 100,000 takes a few seconds.
@@ -49,6 +66,11 @@ Proved, for every input:
 - Every log on the command line is read, and no grades are printed if one can't be.
 - Joining the logs keeps every run and piece, and adds none. Each hole is then processed exactly
   once, with each of its runs and pieces once.
+- Whenever grades are printed, each hole that was read from the domains file is either processed or
+  listed as having no log, and never both. That list is in order of name, with no hole twice, and is
+  reported unless it's empty.
+- No hole or domain that's graded or listed has a name that's blank or holds a hidden character. No
+  other text is refused as a name.
 - The parts of a split run add up exactly to its length, and each domain's part is just the
   millimetres that lie in that domain.
 - The split gives each piece of 100 mm or more to the domain that holds its midpoint, exactly once,
@@ -82,6 +104,10 @@ Only tested:
 - Reading the files' rows, and refusing a bad row or intervals that overlap. Slips are made in the
   generated projects, and the command has to refuse just those in which the model finds a mistake,
   with a message that's true.
+- A bad name in a row refuses its file, with a message that gives the first hidden character. Every
+  character is tried inside a name, against Unicode's lists.
+- The wording of the line on holes with no log, and that it comes last. It's compared with the model
+  for 1, 2 and 4 workers, and a script has 100,000 holes named with real threads.
 - A project is refused only if one of its files or holes is.
 - The time for long holes and long runs. A script times the same pieces in projects of many shapes.
 - Passing on what was read from each file, and printing the results.
