@@ -8,10 +8,11 @@ None.
 
 1. No core is lost or counted twice: the parts of a split run add up exactly to the run's length,
    and each domain gets the millimetres that lie in it.
-2. A piece counts just if it's at least 100 mm long. It counts whole, and only for the domain that
-   holds its midpoint.
+2. A piece counts just if it's sound and at least 100 mm long. It counts whole, and only for the
+   domain that holds its midpoint. Pieces that are joined across mechanical breaks are one piece.
 3. A domain's sound length never exceeds its total length, so its grade is from 0 to 100 percent.
-4. The sound and total lengths of all the domains that a run touches change as one step.
+4. The sound and total lengths of all the domains that a run touches change as one step. A joined
+   piece is added in the step of the run that holds its midpoint.
 5. The final totals are the same whatever the number of workers.
 6. Logs that contradict themselves or the domains are refused, and no grades are printed.
 7. Whenever grades are printed, every hole in the domains file is either counted in them or named as
@@ -19,15 +20,25 @@ None.
 8. No grades are printed from a project in which a hole's or a domain's name is blank or holds a
    hidden character: a control character, any of Unicode's spaces but the plain one, or a character
    that Unicode calls default ignorable.
+9. Cutting a piece in two, with both halves as sound as it was and the cut marked mechanical, never
+   changes any domain's `rqd_percent` or `sound_mm`.
+10. No millimetre of an unsound piece is ever in `sound_mm`, and no millimetre is in it twice. So a
+    hole never gives more sound core than its length, though a run may.
+11. `unmarked_percent` is always the grade of the same logs without their marks, whatever the number
+    of workers. Asking for it changes no other column, nor standard error or the exit code.
 
 ## Other rules
 
 - The limit on sound length applies to a domain's total, and not to each run. So a 50 mm fault that
   holds the midpoint of a 1000 mm piece gains all 1000 mm, unless that takes it over 100%.
-- Every piece of 100 mm or more is sound, since the logs give only depths. Soft or weathered pieces
-  have to be left out of the log.
+- An unsound piece must still lie inside its run and overlap no other piece. So must each of the
+  rows that make up a joined piece.
+- A message about a mark never shows the cell's text. On a row with no piece, a word that isn't
+  allowed at all is reported as that.
+- A mark's heading with capitals is refused even if the log has no rows, or has the right heading
+  too. In the domains file, such columns are ignored like any other.
 - Core that lies in no domain is refused.
-- A midpoint that's exactly on a boundary belongs to the deeper domain.
+- A midpoint that's exactly on a boundary belongs to the deeper domain, or the deeper run.
 - A piece is judged by its whole length, even if a boundary crosses it.
 - A run may cross several boundaries. If it meets one domain twice, those stretches are one part.
 - Lost core inside a run counts toward total length. Depths between runs don't count at all.
@@ -50,4 +61,5 @@ None.
 - A domain's name that a spreadsheet would run as a formula is printed with `'` before it.
 - Only one mistake is reported in each attempt. If several logs are bad or can't be read, which one
   is reported, and so whether the exit code is 1 or 2, can depend on the workers.
-- Totals that would pass 2^63 - 1 mm are refused.
+- Totals that would pass 2^63 - 1 mm are refused. If a domain's sound pieces would only pass that
+  without their marks, nothing is refused, and its `unmarked_percent` is 100.0.
