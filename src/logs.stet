@@ -1,8 +1,9 @@
 // Reads piece logs, which have a row for each piece, and gathers their rows into holes and runs.
 import csv
+import unicode
+import ./marks { LoggedRun, Piece }
 import ./sheet { Mistake, Name }
 import ./span { Span, are_apart, are_in_order }
-import ./split { Run }
 import ./totals { Millimetres }
 
 // A row with no piece just says that the run was drilled, as when no core came up.
@@ -12,25 +13,34 @@ data Row {
   run_to_mm: Millimetres,
   piece_from_mm: Millimetres?,
   piece_to_mm: Millimetres?,
+  piece_sound: Text?,
 }
 
 Row is csv.Csv
 
+// The columns that a log may leave out, and their two words. An empty cell means the usual one.
+table MarkColumn | usual: Str | unusual: Str {
+  piece_sound    | "yes"      | "no"
+}
+
 // Each of a hole's runs with its pieces, in the order that they were read.
-pub type Hole { pub readonly name: Name, pub readonly pieces_by_run: Map<Span, List<Span>> = Map() }
+pub type Hole {
+  pub readonly name: Name,
+  pub readonly pieces_by_run: Map<Span, List<Piece>> = Map(),
+}
   claim every run, pieces in @pieces_by_run {
-    every piece in pieces { run.from <= piece.from and piece.to <= run.to }
+    every piece in pieces { run.from <= piece.span.from and piece.span.to <= run.to }
   }
 
 pub fn parse(text: Str) -> List<Hole> {
   var holes = Map<Name, Hole>()
-  sheet.each_row<Row>(text, row => {
+  sheet.each_row<Row>(text, MarkColumn.all.map(column => column.name), row => {
     run = sheet.span_of("run", row.run_from_mm, row.run_to_mm)
     edit hole = holes.get_or_insert_by(row.hole, () => Hole { name: row.hole })
     edit pieces = hole.pieces_by_run.get_or_insert(run, [])
     if row.piece() is some(piece) {
-      if not run.contains(piece) {
-        fail Mistake { message: "piece {piece} isn't inside run {run}" }
+      if not run.contains(piece.span) {
+        fail Mistake { message: "piece {piece.span} isn't inside run {run}" }
       }
 
       pieces.push(piece)
@@ -40,12 +50,31 @@ pub fn parse(text: Str) -> List<Hole> {
   holes.values()
 }
 
-fn Row.piece(self) -> Span? {
-  match (@piece_from_mm, @piece_to_mm) {
-    (some(from), some(to)) => sheet.span_of("piece", from, to)
+fn Row.piece(self) -> Piece? {
+  span = match (@piece_from_mm, @piece_to_mm) {
+    (some(from), some(to)) => some(sheet.span_of("piece", from, to))
     (none, none) => none
     else => fail Mistake { message: "a piece needs both of its depths" }
   }
+
+  is_sound = not MarkColumn.piece_sound.is_unusual(@piece_sound else "", span is not none)
+  Piece { span: try span, is_sound }
+}
+
+// Reads one of the column's cells, and returns whether it has the unusual word.
+fn MarkColumn.is_unusual(self, cell: Str, has_piece: Bool) -> Bool {
+  word = unicode.trim(cell)
+  if word.is_empty() { return false }
+  is_unusual = word.equals_no_case_ascii(@unusual)
+  if not is_unusual and not word.equals_no_case_ascii(@usual) {
+    fail Mistake { message: "{@name}: must be {@usual} or {@unusual}" }
+  }
+
+  if not has_piece {
+    fail Mistake { message: "{@name}: must be empty on a row with no piece" }
+  }
+
+  is_unusual
 }
 
 // Joins what several logs say of the same hole, so that nothing in two of them is counted twice.
@@ -61,7 +90,7 @@ pub fn merge(take logs: List<List<Hole>>) -> List<Hole> {
   }
 
   // A piece is there as often as it was logged, so a repeat is still there to be refused.
-  claim every name: Name, run: Span, piece: Span {
+  claim every name: Name, run: Span, piece: Piece {
     times_logged(result, name, run, piece) == logs.sum(log => times_logged(log, name, run, piece))
   }
 
@@ -72,7 +101,7 @@ pub fn merge(take logs: List<List<Hole>>) -> List<Hole> {
       has_run(holes.values(), name, run) == (old logs)[..done].any(each => has_run(each, name, run))
     }
 
-    invariant every name: Name, run: Span, piece: Span {
+    invariant every name: Name, run: Span, piece: Piece {
       times_logged(holes.values(), name, run, piece)
         == (old logs)[..done].sum(each => times_logged(each, name, run, piece))
     }
@@ -85,7 +114,7 @@ pub fn merge(take logs: List<List<Hole>>) -> List<Hole> {
           == (has_run(earlier, name, run) or has_run(log[..at], name, run))
       }
 
-      invariant every name: Name, run: Span, piece: Span {
+      invariant every name: Name, run: Span, piece: Piece {
         times_logged(holes.values(), name, run, piece)
           == times_logged(earlier, name, run, piece) + times_logged(log[..at], name, run, piece)
       }
@@ -111,7 +140,7 @@ fn Hole.add(edit self, other: Hole) {
 }
 
 // Returns the runs from the top down, and fails if two runs or two pieces overlap.
-pub fn Hole.runs(self) -> List<Run> {
+pub fn Hole.runs(self) -> List<LoggedRun> {
   // Each run is there exactly once, with each of its pieces exactly once.
   claim if succeeds {
     is_permutation(result.map(run => run.span), @pieces_by_run.keys())
@@ -126,7 +155,7 @@ pub fn Hole.runs(self) -> List<Run> {
   // A hole is refused if it has an overlap, and only then.
   claim succeeds
     == (are_apart(@pieces_by_run.keys())
-      and every _, pieces in @pieces_by_run { are_apart(pieces) })
+      and every _, pieces in @pieces_by_run { are_apart(pieces.map(piece => piece.span)) })
   claim if succeeds { are_in_order(result.map(run => run.span)) }
   claim never panics
 
@@ -135,26 +164,26 @@ pub fn Hole.runs(self) -> List<Run> {
   spans.map(span => @run_at(span))
 }
 
-fn Hole.run_at(self, span: Span) -> Run {
+fn Hole.run_at(self, span: Span) -> LoggedRun {
   require @pieces_by_run.has(span)
-  claim succeeds == are_apart(@pieces_by_run[span])
+  claim succeeds == are_apart(@pieces_by_run[span].map(piece => piece.span))
   claim if succeeds {
     result.span == span and is_permutation(result.pieces, @pieces_by_run[span])
   }
 
   var pieces = copy @pieces_by_run[span]
-  sheet.put_in_order(@name, "pieces", edit pieces, piece => piece)
-  Run { span, pieces }
+  sheet.put_in_order(@name, "pieces", edit pieces, piece => piece.span)
+  LoggedRun { span, pieces }
 }
 
 // The claims' terms follow.
 
-pub spec fn Hole.pieces_of(self, run: Span) -> [Span] { @pieces_by_run.get(run) else [] }
+pub spec fn Hole.pieces_of(self, run: Span) -> [Piece] { @pieces_by_run.get(run) else [] }
 
 spec fn has_run(holes: [Hole], name: Name, run: Span) -> Bool {
   holes.any(hole => hole.name == name and hole.pieces_by_run.has(run))
 }
 
-spec fn times_logged(holes: [Hole], name: Name, run: Span, piece: Span) -> Int {
+spec fn times_logged(holes: [Hole], name: Name, run: Span, piece: Piece) -> Int {
   holes.sum(hole => if hole.name == name { hole.pieces_of(run).count_of(piece) } else { 0 })
 }

@@ -1,7 +1,7 @@
 const header = "hole,run_from_mm,run_to_mm,piece_from_mm,piece_to_mm\n"
 
 fn describe_hole(hole: Hole) -> Text {
-  runs = hole.runs().map(run => "{run.span} [{run.pieces.map(piece => "{piece}").join(" ")}]")
+  runs = hole.runs().map(run => "{run.span} [{run.pieces.map(piece => "{piece.span}").join(" ")}]")
   "{hole.name}: {runs.join(", ")}"
 }
 
@@ -49,4 +49,40 @@ test refusal {
   "A,0,900,,5"                     => "a piece needs both of its depths, on line 2"
   ",0,900,,"                       => "hole: can't be blank, on line 2"
   "A\u{200b},0,900,,"              => "hole: has the hidden character U+200B, on line 2"
+}
+
+const marked_header = "hole,run_from_mm,run_to_mm,piece_from_mm,piece_to_mm,piece_sound\n"
+
+// Describes the marks on a log's first piece.
+fn marks_in(log: Str) -> Text {
+  piece = parse(log)[0].runs()[0].pieces[0] catch e { return e.message }
+  if piece.is_sound { "sound" } else { "unsound" }
+}
+
+fn marks_of(cells: Str) -> Text { marks_in("{marked_header}A,0,900,0,500,{cells}") }
+
+test marks_of {
+  ""                   => "sound"
+  "\u{a0} "            => "sound"
+  " Yes "              => "sound"
+  "no"                 => "unsound"
+  "\"\u{3000}nO\t\n\"" => "unsound"
+}
+
+test "anything else in a mark's column is refused, and isn't shown" {
+  cell = each("y", "n o", "0", "null", "natural", "no\u{200b}", "\u{1b}[2J", "ye\u{17f}")
+  expect marks_of(cell) == "piece_sound: must be yes or no, on line 2"
+}
+
+fn marked_refusal(rows: Str) -> Text {
+  parse(marked_header + rows).map(describe_hole).join("; ") catch e { e.message }
+}
+
+test marked_refusal {
+  "A,0,900,,,yes"                      => "piece_sound: must be empty on a row with no piece, on line 2"
+  "A,0,900,,,\u{a0}\nA,0,900,,,NO"     => "piece_sound: must be empty on a row with no piece, on line 3"
+  "A,0,900,,,n/a"                      => "piece_sound: must be yes or no, on line 2"
+  "A,0,900,800,901,no"                 => "piece 800-901 isn't inside run 0-900, on line 2"
+  "A,0,900,0,500,no\nA,0,900,499,600," => "hole A: pieces 0-500 and 499-600 overlap"
+  "A,0,900,0,500,no\nA,0,900,0,500,"   => "hole A: pieces 0-500 and 0-500 overlap"
 }

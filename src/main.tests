@@ -57,6 +57,16 @@ test "a thin fault gains the whole of a piece whose midpoint it holds" with scen
   })
 }
 
+test "an unsound piece never counts, but its core does" with scenarios {
+  with_example(() => {
+    write_file("domains", domains_header + "A,0,1000,granite\n")
+    write_file("marked", "piece_sound," + log_header + "no,A,0,1000,0,600\nyes,A,0,1000,600,700\n")
+    write_file("plain", log_header + "A,0,1000,700,900\n")
+    expect run_command("domains marked plain")
+      == CommandResult { stdout: grades_header + "granite,30.0,300,1000,1\n" }
+  })
+}
+
 test "a log that's left off the command line is pointed out" with scenarios {
   with_example(() => {
     write_file("domains", domains_header + "A,0,1000,granite\nB,0,1000,granite\n")

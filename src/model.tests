@@ -10,8 +10,11 @@ fn runs_of(rows: Rows) -> List<(Int, Range)> {
   Set.of(rows.logged.map(row => (row.hole, row.run))).keys()
 }
 
-fn pieces_of(rows: Rows, hole: Int, run: Range) -> List<Range> {
-  rows.logged.filter(row => row.hole == hole and row.run == run).filter_map(row => row.piece)
+// Returns each sound piece, with its hole.
+fn sound_pieces(rows: Rows) -> List<(Int, Range)> {
+  rows.logged
+    .filter(row => not row.marks.is_unsound)
+    .filter_map(row => row.piece.map(piece => (row.hole, piece)))
 }
 
 // It takes half millimetres, since a midpoint may fall on one.
@@ -31,14 +34,14 @@ fn sums_for(rows: Rows, rock: Rock) -> Sums {
       if rock_at(rows, hole, 2 * i128(depth)) == rock { total += 1 }
     }
 
-    for piece in pieces_of(rows, hole, run) {
-      if piece.to - piece.from >= 100 and rock_at(rows, hole, i128(piece.from) + piece.to) == rock {
-        sums.sound_pieces += piece.to - piece.from
-      }
-    }
-
     sums.total += total
     if total > 0 { sums.runs += 1 }
+  }
+
+  for (hole, piece) in sound_pieces(rows) {
+    if piece.to - piece.from >= 100 and rock_at(rows, hole, i128(piece.from) + piece.to) == rock {
+      sums.sound_pieces += piece.to - piece.from
+    }
   }
 
   sums
@@ -91,13 +94,17 @@ fn row_mistakes(rows: Rows) -> List<Text> {
     }
   }
 
-  for at, LogRow { run, piece, .. } in rows.logged {
+  for at, LogRow { run, piece, marks, .. } in rows.logged {
     var in_row = range_mistakes("run", "run_", run)
     if piece is some(range) {
       in_row += range_mistakes("piece", "piece_", range)
       if range.from < run.from or range.to > run.to {
         in_row.push("piece {range} isn't inside run {run}")
       }
+    }
+
+    if piece is none and marks.is_unsound {
+      in_row.push("piece_sound: must be empty on a row with no piece")
     }
 
     for mistake in in_row {

@@ -9,7 +9,8 @@ pub Range is Shown {
 }
 
 pub data IntervalRow { hole: Int, range: Range, rock: Rock }
-pub data LogRow { hole: Int, run: Range, piece: Range? }
+pub data Marks { is_unsound: Bool = false }
+pub data LogRow { hole: Int, run: Range, piece: Range?, marks: Marks = Marks {} }
 pub data Rows { intervals: List<IntervalRow> = [], logged: List<LogRow> = [] }
 
 // Lengths are close to steps of 50 mm, so that ties and pieces of 99 to 101 mm are common.
@@ -32,7 +33,7 @@ table Top | mm: Int {
 
 // A hole is a series of stretches, any of which may end its run. An uncored one is between runs.
 type Core = piece | lost | uncored
-data Stretch { length: Length, core: Core, ends_run: Bool }
+data Stretch { length: Length, core: Core, ends_run: Bool, marks: Marks }
 
 // A layer that's only logged where there's core leaves gaps between the intervals.
 data Layer { length: Length, rock: Rock, is_only_in_core: Bool }
@@ -43,7 +44,7 @@ data Drilled { top: Top, stretches: List<Stretch>, layers: List<Layer>, bedrock:
 // Every value is a project with no mistakes.
 pub type Project = List<Drilled> where 1 <= it.size <= 4
 
-data LoggedRun { range: Range, pieces: List<Range> }
+data LoggedRun { range: Range, pieces: List<(Range, Marks)> }
 
 fn Drilled.runs(self) -> List<LoggedRun> {
   var runs = List<LoggedRun>(), depth = @top.mm, is_in_run = false
@@ -54,7 +55,7 @@ fn Drilled.runs(self) -> List<LoggedRun> {
       if not is_in_run { runs.push(LoggedRun { range, pieces: [] }) }
       edit run = runs[runs.size - 1]
       run.range.to = range.to
-      if stretch.core is :piece { run.pieces.push(range) }
+      if stretch.core is :piece { run.pieces.push((range, stretch.marks)) }
     }
 
     is_in_run = stretch.core is not :uncored and not stretch.ends_run
@@ -87,7 +88,7 @@ pub fn rows_of(project: Project) -> Rows {
 
     for LoggedRun { range: run, pieces } in drilled.runs() {
       if pieces.is_empty() { rows.logged.push(LogRow { hole, run, piece: none }) }
-      for piece in pieces { rows.logged.push(LogRow { hole, run, piece }) }
+      for (piece, marks) in pieces { rows.logged.push(LogRow { hole, run, piece, marks }) }
     }
   }
 
@@ -101,15 +102,27 @@ pub fn Rows.domains_file(self) -> Text {
   "hole,from_mm,to_mm,domain\n" + lines.join("")
 }
 
-// The logged rows are dealt out between two files in turn.
+// The logged rows are dealt out between two files in turn. A file only has a mark's column if
+// one of its rows needs it.
 pub fn Rows.log_files(self) -> List<Text> {
-  var logs = List<Text>.filled(2, "hole,run_from_mm,run_to_mm,piece_from_mm,piece_to_mm\n")
-  for at, row in @logged {
+  var dealt = List<List<LogRow>>.filled(2, [])
+  for at, row in @logged { dealt[at % 2].push(row) }
+  dealt.map(rows => log_file(rows))
+}
+
+fn log_file(rows: [LogRow]) -> Text {
+  has_unsound = rows.any(row => row.marks.is_unsound)
+  var log = "hole,run_from_mm,run_to_mm,piece_from_mm,piece_to_mm"
+  if has_unsound { log.add(",piece_sound") }
+  for row in rows {
     piece = row.piece.map(range => "{range.from},{range.to}") else ","
-    logs[at % 2].add("H{row.hole},{row.run.from},{row.run.to},{piece}\n")
+    log.add("\nH{row.hole},{row.run.from},{row.run.to},{piece}")
+    if has_unsound {
+      log.add(if row.marks.is_unsound { ",no" } else { "," })
+    }
   }
 
-  logs
+  log + "\n"
 }
 
 // A change to the rows, as someone might make by accident. It may or may not leave a contradiction.
@@ -131,6 +144,7 @@ pub type SlipKind =
   | repeat_logged
   | drop_logged
   | logged_hole
+  | piece_sound
 
 pub table Shift | mm: Int {
   far_up        | -300
@@ -168,6 +182,7 @@ pub fn Rows.make(edit self, slip: Slip) {
     :repeat_logged => @logged.push(@logged[at])
     :drop_logged => _ = @logged.remove(at)
     :logged_hole => @logged[at].hole += by.sign()
+    :piece_sound => @logged[at].marks.is_unsound = true
     else => {}
   }
 }

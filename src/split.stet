@@ -13,7 +13,7 @@ pub data Interval { span: Span, domain: DomainId }
 pub type Intervals = List<Interval>
   where every i in 1..it.size { it[i - 1].span.to <= it[i].span.from }
 
-// Its pieces are inside it, go from the top down, and don't overlap.
+// It has just its sound pieces. They're inside it, go from the top down, and don't overlap.
 pub data Run { span: Span, pieces: List<Span> }
   where every piece in pieces { span.contains(piece) },
     every i in 1..pieces.size { pieces[i - 1].to <= pieces[i].from }
@@ -158,13 +158,6 @@ pub spec fn sound_in(domain: DomainId, pieces: [Span], intervals: [Interval]) ->
   } else {
     0
   })
-}
-
-pub proof fn order_of_pieces_is_ignored(a: [Span], b: [Span], intervals: [Interval]) {
-  require is_permutation(a, b)
-  claim every domain: DomainId {
-    sound_in(domain, a, intervals) == sound_in(domain, b, intervals)
-  }
 }
 
 proof fn pieces_fit(pieces: [Span], top: Int, bottom: Int) {

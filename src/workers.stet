@@ -3,6 +3,7 @@ import cores
 import ./domains { Domains }
 import ./ledger { Column, Ledger, gain, length_gained }
 import ./logs { Hole }
+import ./marks { LoggedRun }
 import ./sheet { Mistake, Name }
 import ./span { Span, are_apart }
 import ./split { DomainId, Interval, Intervals, Run, is_covered, length_in, sound_in }
@@ -66,8 +67,8 @@ fn process(domains: Domains, hole: Hole) {
   // The domains gain all of the hole's core between them, and each gains just its own share.
   claim if succeeds { length_gained() == cored_length(hole) }
   claim if succeeds {
-    every domain: DomainId, column: Column {
-      gain(domain, column) == owed_by_hole(domain, column, hole, intervals_of(hole, domains))
+    hole.runs() returns logged and every domain: DomainId, column: Column {
+      gain(domain, column) == owed_by_hole(domain, column, logged, intervals_of(hole, domains))
     }
   }
 
@@ -80,29 +81,16 @@ fn process(domains: Domains, hole: Hole) {
 
   intervals = domains.by_hole.get(hole.name)
     else fail Mistake { message: "hole {hole.name} has no domain intervals" }
-  runs = hole.runs()
+  runs = marks.apply(hole.runs())
   for done, run in runs {
     invariant every each in runs[..done] { is_covered(each.span, intervals) }
     invariant length_gained()
       == runs[..done].map(each => each.span).sum(span => span.to - span.from)
     invariant every domain: DomainId, column: Column {
-      gain(domain, column) == runs[..done]
-        .map(each => each.span)
-        .sum(span => owed_by_run(domain, column, span, hole.pieces_of(span), intervals))
+      gain(domain, column) == runs[..done].sum(each => owed_by_run(domain, column, each, intervals))
     }
 
     process_run(hole.name, run, intervals)
-    proof split.order_of_pieces_is_ignored(run.pieces, hole.pieces_of(run.span), intervals)
-  }
-
-  prove every domain: DomainId, column: Column {
-    gain(domain, column) == owed_by_hole(domain, column, hole, intervals)
-  } by {
-    permutation_sum(
-      runs.map(each => each.span),
-      hole.pieces_by_run.keys(),
-      span => owed_by_run(domain, column, span, hole.pieces_of(span), intervals),
-    )
   }
 }
 
@@ -110,7 +98,7 @@ fn process_run(hole: Name, run: Run, intervals: Intervals) {
   claim if succeeds { length_gained() == run.span.to - run.span.from }
   claim if succeeds {
     every domain: DomainId, column: Column {
-      gain(domain, column) == owed_by_run(domain, column, run.span, run.pieces, intervals)
+      gain(domain, column) == owed_by_run(domain, column, run, intervals)
     }
   }
 
@@ -142,22 +130,31 @@ spec fn intervals_of(hole: Hole, domains: Domains) -> [Interval] {
 spec fn is_consistent(hole: Hole, domains: Domains) -> Bool {
   domains.by_hole.get(hole.name) is some(intervals)
     and are_apart(hole.pieces_by_run.keys())
-    and every run, pieces in hole.pieces_by_run { are_apart(pieces) and is_covered(run, intervals) }
+    and every run, pieces in hole.pieces_by_run {
+      are_apart(pieces.map(piece => piece.span)) and is_covered(run, intervals)
+    }
 }
 
 // What a run should add to one of a domain's totals.
-spec fn owed_by_run(
-  domain: DomainId,
-  column: Column,
-  run: Span,
-  pieces: [Span],
-  intervals: [Interval],
-) -> Int {
-  length = length_in(domain, run, intervals)
-  if length > 0 { column.in_part(length, sound_in(domain, pieces, intervals)) } else { 0 }
+spec fn owed_by_run(domain: DomainId, column: Column, run: Run, intervals: [Interval]) -> Int {
+  length = length_in(domain, run.span, intervals)
+  match column {
+    :sound_pieces => sound_in(domain, run.pieces, intervals)
+    :length => length
+    :runs => if length > 0 { 1 } else { 0 }
+  }
 }
 
-spec fn owed_by_hole(domain: DomainId, column: Column, hole: Hole, intervals: [Interval]) -> Int {
-  hole.pieces_by_run.keys()
-    .sum(run => owed_by_run(domain, column, run, hole.pieces_of(run), intervals))
+spec fn owed_by_hole(
+  domain: DomainId,
+  column: Column,
+  runs: [LoggedRun],
+  intervals: [Interval],
+) -> Int {
+  sound = runs.flat_map(run => run.pieces).filter(piece => piece.is_sound).map(piece => piece.span)
+  match column {
+    :sound_pieces => sound_in(domain, sound, intervals)
+    :length => runs.sum(run => length_in(domain, run.span, intervals))
+    :runs => runs.count(run => length_in(domain, run.span, intervals) > 0)
+  }
 }
