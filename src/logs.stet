@@ -14,6 +14,7 @@ data Row {
   piece_from_mm: Millimetres?,
   piece_to_mm: Millimetres?,
   piece_sound: Text?,
+  break_below: Text?,
 }
 
 Row is csv.Csv
@@ -21,6 +22,7 @@ Row is csv.Csv
 // The columns that a log may leave out, and their two words. An empty cell means the usual one.
 table MarkColumn | usual: Str | unusual: Str {
   piece_sound    | "yes"      | "no"
+  break_below    | "natural"  | "mechanical"
 }
 
 // Each of a hole's runs with its pieces, in the order that they were read.
@@ -58,7 +60,12 @@ fn Row.piece(self) -> Piece? {
   }
 
   is_sound = not MarkColumn.piece_sound.is_unusual(@piece_sound else "", span is not none)
-  Piece { span: try span, is_sound }
+  is_mechanical = MarkColumn.break_below.is_unusual(@break_below else "", span is not none)
+  Piece {
+    span: try span,
+    is_sound,
+    break_below: if is_mechanical { :mechanical } else { :natural },
+  }
 }
 
 // Reads one of the column's cells, and returns whether it has the unusual word.

@@ -51,27 +51,29 @@ test refusal {
   "A\u{200b},0,900,,"              => "hole: has the hidden character U+200B, on line 2"
 }
 
-const marked_header = "hole,run_from_mm,run_to_mm,piece_from_mm,piece_to_mm,piece_sound\n"
+const marked_header = "piece_sound,break_below," + header
 
 // Describes the marks on a log's first piece.
 fn marks_in(log: Str) -> Text {
   piece = parse(log)[0].runs()[0].pieces[0] catch e { return e.message }
-  if piece.is_sound { "sound" } else { "unsound" }
+  "{if piece.is_sound { "sound" } else { "unsound" }}, {piece.break_below.name}"
 }
 
-fn marks_of(cells: Str) -> Text { marks_in("{marked_header}A,0,900,0,500,{cells}") }
+fn marks_of(cells: Str) -> Text { marks_in("{marked_header}{cells},A,0,900,0,500") }
 
 test marks_of {
-  ""                   => "sound"
-  "\u{a0} "            => "sound"
-  " Yes "              => "sound"
-  "no"                 => "unsound"
-  "\"\u{3000}nO\t\n\"" => "unsound"
+  ","                             => "sound, natural"
+  "\u{a0} ,\u{a0}"                => "sound, natural"
+  " Yes ,Natural\u{a0}"           => "sound, natural"
+  "no,"                           => "unsound, natural"
+  ",mechanical"                   => "sound, mechanical"
+  "\"\u{3000}nO\t\n\",MECHANICAL" => "unsound, mechanical"
 }
 
 test "anything else in a mark's column is refused, and isn't shown" {
-  cell = each("y", "n o", "0", "null", "natural", "no\u{200b}", "\u{1b}[2J", "ye\u{17f}")
-  expect marks_of(cell) == "piece_sound: must be yes or no, on line 2"
+  cell = each("y", "n o", "0", "null", "mech", "no\u{200b}", "\u{1b}[2J", "ye\u{17f}")
+  expect marks_of("{cell},") == "piece_sound: must be yes or no, on line 2"
+  expect marks_of(",{cell}") == "break_below: must be natural or mechanical, on line 2"
 }
 
 fn marked_refusal(rows: Str) -> Text {
@@ -79,10 +81,14 @@ fn marked_refusal(rows: Str) -> Text {
 }
 
 test marked_refusal {
-  "A,0,900,,,yes"                      => "piece_sound: must be empty on a row with no piece, on line 2"
-  "A,0,900,,,\u{a0}\nA,0,900,,,NO"     => "piece_sound: must be empty on a row with no piece, on line 3"
-  "A,0,900,,,n/a"                      => "piece_sound: must be yes or no, on line 2"
-  "A,0,900,800,901,no"                 => "piece 800-901 isn't inside run 0-900, on line 2"
-  "A,0,900,0,500,no\nA,0,900,499,600," => "hole A: pieces 0-500 and 499-600 overlap"
-  "A,0,900,0,500,no\nA,0,900,0,500,"   => "hole A: pieces 0-500 and 0-500 overlap"
+  "natural,,A,0,900,0,500"               => "piece_sound: must be yes or no, on line 2"
+  ",no,A,0,900,0,500"                    => "break_below: must be natural or mechanical, on line 2"
+  "yes,,A,0,900,,"                       => "piece_sound: must be empty on a row with no piece, on line 2"
+  "\u{a0},,A,0,900,,\nNO,,A,0,900,,"     => "piece_sound: must be empty on a row with no piece, on line 3"
+  ",natural,A,0,900,,"                   => "break_below: must be empty on a row with no piece, on line 2"
+  "n/a,,A,0,900,,"                       => "piece_sound: must be yes or no, on line 2"
+  "no,,A,0,900,800,901"                  => "piece 800-901 isn't inside run 0-900, on line 2"
+  ",mechanical,A,0,900,800,901"          => "piece 800-901 isn't inside run 0-900, on line 2"
+  "no,,A,0,900,0,500\n,,A,0,900,499,600" => "hole A: pieces 0-500 and 499-600 overlap"
+  "no,,A,0,900,0,500\n,,A,0,900,0,500"   => "hole A: pieces 0-500 and 0-500 overlap"
 }

@@ -5,6 +5,10 @@ const example_domains: [u8] = embed "../example/domains.csv"
 const example_pieces: [u8] = embed "../example/pieces.csv"
 const domains_header = "hole,from_mm,to_mm,domain\n"
 const log_header = "hole,run_from_mm,run_to_mm,piece_from_mm,piece_to_mm\n"
+
+const marked_header =
+  "hole,run_from_mm,run_to_mm,piece_from_mm,piece_to_mm,piece_sound,break_below\n"
+
 const grades_header = "domain,rqd_percent,sound_mm,total_mm,runs\n"
 
 fn with_example(scene: fn()) {
@@ -64,6 +68,85 @@ test "an unsound piece never counts, but its core does" with scenarios {
     write_file("plain", log_header + "A,0,1000,700,900\n")
     expect run_command("domains marked plain")
       == CommandResult { stdout: grades_header + "granite,30.0,300,1000,1\n" }
+  })
+}
+
+test "joins chain, and a joined piece counts from 100 mm" with scenarios {
+  with_example(() => {
+    write_file("domains", domains_header + "A,0,1000,granite\n")
+    write_file(
+      "pieces",
+      marked_header + """
+        A,0,1000,60,130,yes,natural
+        A,0,1000,0,60,yes,mechanical
+        A,0,1000,130,160,,mechanical
+        A,0,1000,160,190,,mechanical
+        A,0,1000,190,229,,
+        A,0,1000,229,259,,mechanical
+        A,0,1000,259,289,,mechanical
+        A,0,1000,289,329,,
+        A,0,1000,329,729,no,
+        A,0,1000,729,1000,,
+        """,
+    )
+    expect run_command("domains pieces")
+      == CommandResult { stdout: grades_header + "granite,50.1,501,1000,1\n" }
+  })
+}
+
+test "a join crosses into a run in another log, but not into another hole" with scenarios {
+  with_example(() => {
+    write_file(
+      "domains",
+      domains_header + "A,0,1500,granite\nA,1500,3000,shale\nB,0,1500,granite\n",
+    )
+    write_file("lower", log_header + "A,1500,3000,1500,1560\nA,1500,3000,2000,2480\n")
+    write_file(
+      "upper",
+      "break_below," + log_header + """
+        mechanical,B,0,1500,1440,1500
+        mechanical,A,0,1500,1440,1500
+        ,A,0,1500,0,600
+        """,
+    )
+    expect run_command("--workers 3 domains lower upper") == CommandResult {
+      stdout: grades_header + "granite,20.0,600,3000,2\nshale,40.0,600,1500,1\n",
+    }
+  })
+}
+
+test "a gap or an unsound piece stops a join, with nothing said" with scenarios {
+  with_example(() => {
+    write_file("domains", domains_header + "A,0,2100,granite\n")
+    write_file(
+      "pieces",
+      marked_header + """
+        A,0,1000,0,80,,mechanical
+        A,0,1000,81,160,,
+        A,0,1000,200,280,,mechanical
+        A,0,1000,280,400,no,mechanical
+        A,0,1000,400,480,,
+        A,0,1000,500,700,,mechanical
+        A,0,1000,700,750,no,
+        A,0,1000,920,1000,,mechanical
+        A,1100,2100,1100,1180,,
+        A,1100,2100,1900,2100,,mechanical
+        """,
+    )
+    expect run_command("domains pieces")
+      == CommandResult { stdout: grades_header + "granite,20.0,400,2000,2\n" }
+  })
+}
+
+test "an unknown mark is refused, and so is a mark on a row with no piece" with scenarios {
+  with_example(() => {
+    write_file("domains", domains_header + "A,0,1000,granite\n")
+    write_file("a", marked_header + "A,0,1000,0,500,yes,natural\nA,0,1000,500,900,no,mech\n")
+    expect run_command("domains a")
+      == refusal(1, "a: break_below: must be natural or mechanical, on line 3")
+    write_file("a", marked_header + "A,0,1000,,,yes,\n")
+    expect run_command("domains a")
+      == refusal(1, "a: piece_sound: must be empty on a row with no piece, on line 2")
   })
 }
 

@@ -1,18 +1,80 @@
 // What a logger's marks say of each piece, and which pieces that leaves to be graded.
-import ./span { Span }
+import ./span { Span, are_in_order }
 import ./split { Run }
 
-pub data Piece { span: Span, is_sound: Bool = true }
+// A mechanical break was made by drilling or handling, and wasn't there in the ground.
+pub type Break = natural | mechanical
+
+pub data Piece { span: Span, is_sound: Bool = true, break_below: Break = :natural }
 
 // Its pieces are inside it, go from the top down, and don't overlap.
 pub data LoggedRun { span: Span, pieces: List<Piece> }
   where every piece in pieces { span.contains(piece.span) },
     every i in 1..pieces.size { pieces[i - 1].span.to <= pieces[i].span.from }
 
-// Takes a hole's runs, and returns each with the pieces that it adds to the grades.
+// Takes a hole's runs from the top down, and returns each with the joined pieces whose midpoints
+// it holds.
 pub fn apply(logged: [LoggedRun]) -> List<Run> {
-  logged.map(run => Run {
-    span: run.span,
-    pieces: run.pieces.filter(piece => piece.is_sound).map(piece => piece.span),
-  })
+  proved require are_in_order(logged.map(run => run.span))
+
+  // The runs stay as they are, and each joined piece is given to exactly one of them.
+  claim result.map(run => run.span) == logged.map(run => run.span)
+  claim result.flat_map(run => run.pieces) == joined(pieces_in(logged))
+
+  pieces = join(logged.flat_map(run => run.pieces))
+  var runs = List<Run>(), first = 0
+  for run in logged {
+    end = pieces.partition_point(piece => piece.has_midpoint_above(run.span.to))
+    runs.push(Run { span: run.span, pieces: copy pieces[first..end] })
+    first = end
+  }
+
+  runs
+}
+
+// Takes pieces from the top down, and returns the sound ones as they were in the ground.
+fn join(pieces: [Piece]) -> List<Span> {
+  claim result == joined(pieces)
+
+  var spans = List<Span>()
+  for at, piece in pieces {
+    if at > 0 and pieces[at - 1].joins(piece) {
+      spans[spans.size - 1].to = piece.span.to
+    } else if piece.is_sound {
+      spans.push(piece.span)
+    }
+  }
+
+  spans
+}
+
+fn Piece.joins(self, lower: Piece) -> Bool {
+  @break_below is :mechanical and @span.to == lower.span.from and @is_sound and lower.is_sound
+}
+
+// The claims' terms follow. They're written from the ticket, and share nothing with the code above.
+
+pub spec fn pieces_in(runs: [LoggedRun]) -> [Piece] { runs.flat_map(run => run.pieces) }
+
+spec fn are_joined(upper: Piece, lower: Piece) -> Bool {
+  upper.break_below == :mechanical
+    and lower.span.from == upper.span.to
+    and upper.is_sound
+    and lower.is_sound
+}
+
+// The sound pieces, with each chain of joined ones as one.
+pub spec fn joined(pieces: [Piece]) -> [Span] {
+  claim if pieces.last() is some(last) and last.is_sound {
+    result.size > 0 and result[result.size - 1].to == last.span.to
+  }
+
+  last = pieces.last() else return []
+  above = joined(pieces[..pieces.size - 1])
+  if not last.is_sound { return above }
+  if pieces.size == 1 or not are_joined(pieces[pieces.size - 2], last) {
+    return above + [last.span]
+  }
+
+  above[..above.size - 1] + [Span { from: above[above.size - 1].from, to: last.span.to }]
 }

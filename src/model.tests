@@ -3,18 +3,37 @@
 import cores
 import server/scenarios { CommandResult, run_command }
 import ./main
-import ./projects { IntervalRow, LogRow, Project, Range, Rock, Rows, Shift, Slip, SlipKind }
+import ./projects { Cut, IntervalRow, LogRow, Project, Range, Rock, Rows, Shift, Slip, SlipKind }
 
 // Returns each run once, with its hole.
 fn runs_of(rows: Rows) -> List<(Int, Range)> {
   Set.of(rows.logged.map(row => (row.hole, row.run))).keys()
 }
 
-// Returns each sound piece, with its hole.
+fn are_joined(upper: LogRow, lower: LogRow) -> Bool {
+  (some(above), some(below)) = (upper.piece, lower.piece) else return false
+  upper.hole == lower.hole
+    and upper.marks.is_mechanical
+    and above.to == below.from
+    and not upper.marks.is_unsound
+    and not lower.marks.is_unsound
+}
+
+// Returns each sound piece with its hole, by following every chain of joins down from its top.
 fn sound_pieces(rows: Rows) -> List<(Int, Range)> {
-  rows.logged
-    .filter(row => not row.marks.is_unsound)
-    .filter_map(row => row.piece.map(piece => (row.hole, piece)))
+  var pieces = List<(Int, Range)>()
+  for top in rows.logged {
+    if top.marks.is_unsound or rows.logged.any(row => are_joined(row, top)) { continue }
+    var bottom = top
+    while rows.logged.find_where(row => are_joined(bottom, row)) is some(at) {
+      bottom = rows.logged[at]
+    }
+
+    (some(first), some(last)) = (top.piece, bottom.piece) else continue
+    pieces.push((top.hole, Range { from: first.from, to: last.to }))
+  }
+
+  pieces
 }
 
 // It takes half millimetres, since a midpoint may fall on one.
@@ -107,6 +126,10 @@ fn row_mistakes(rows: Rows) -> List<Text> {
       in_row.push("piece_sound: must be empty on a row with no piece")
     }
 
+    if piece is none and marks.is_mechanical {
+      in_row.push("break_below: must be empty on a row with no piece")
+    }
+
     for mistake in in_row {
       found.push("{["a", "b"][at % 2]}: {mistake}, on line {at / 2 + 2}")
     }
@@ -179,6 +202,17 @@ fn expect_same_as_model(rows: Rows) {
 test "any number of workers matches the model" (project: Project) with scenarios {
   rows = projects.rows_of(project)
   expect mistakes(rows) == []
+  expect_same_as_model(rows)
+}
+
+type Cuts = List<Cut> where 1 <= it.size <= 12
+
+test "cutting pieces at mechanical breaks changes no grade" (project: Project, cuts: Cuts)
+    with scenarios {
+  var rows = projects.rows_of(project)
+  uncut = graded(rows)
+  for cut in cuts { rows.cut(cut) }
+  expect graded(rows) == uncut
   expect_same_as_model(rows)
 }
 

@@ -9,7 +9,7 @@ pub Range is Shown {
 }
 
 pub data IntervalRow { hole: Int, range: Range, rock: Rock }
-pub data Marks { is_unsound: Bool = false }
+pub data Marks { is_unsound: Bool = false, is_mechanical: Bool = false }
 pub data LogRow { hole: Int, run: Range, piece: Range?, marks: Marks = Marks {} }
 pub data Rows { intervals: List<IntervalRow> = [], logged: List<LogRow> = [] }
 
@@ -112,17 +112,39 @@ pub fn Rows.log_files(self) -> List<Text> {
 
 fn log_file(rows: [LogRow]) -> Text {
   has_unsound = rows.any(row => row.marks.is_unsound)
+  has_mechanical = rows.any(row => row.marks.is_mechanical)
   var log = "hole,run_from_mm,run_to_mm,piece_from_mm,piece_to_mm"
   if has_unsound { log.add(",piece_sound") }
+  if has_mechanical { log.add(",break_below") }
   for row in rows {
     piece = row.piece.map(range => "{range.from},{range.to}") else ","
     log.add("\nH{row.hole},{row.run.from},{row.run.to},{piece}")
     if has_unsound {
       log.add(if row.marks.is_unsound { ",no" } else { "," })
     }
+
+    if has_mechanical {
+      log.add(if row.marks.is_mechanical { ",mechanical" } else { "," })
+    }
   }
 
   log + "\n"
+}
+
+// A mechanical break in one of the pieces.
+pub data Cut { row: u8, depth: u16 }
+
+// The lower half keeps the piece's own break.
+pub fn Rows.cut(edit self, cut: Cut) {
+  if @logged.is_empty() { return }
+  at = cut.row % @logged.size
+  row = @logged[at]
+  Range { from, to } = row.piece else return
+  if to - from == 1 { return }
+  depth = from + 1 + cut.depth % (to - from - 1)
+  marks = Marks { ..row.marks, is_mechanical: true }
+  @logged.push(LogRow { ..row, piece: Range { from, to: depth }, marks })
+  @logged[at].piece = Range { from: depth, to }
 }
 
 // A change to the rows, as someone might make by accident. It may or may not leave a contradiction.
@@ -145,6 +167,7 @@ pub type SlipKind =
   | drop_logged
   | logged_hole
   | piece_sound
+  | break_below
 
 pub table Shift | mm: Int {
   far_up        | -300
@@ -183,6 +206,7 @@ pub fn Rows.make(edit self, slip: Slip) {
     :drop_logged => _ = @logged.remove(at)
     :logged_hole => @logged[at].hole += by.sign()
     :piece_sound => @logged[at].marks.is_unsound = true
+    :break_below => @logged[at].marks.is_mechanical = true
     else => {}
   }
 }

@@ -1,5 +1,5 @@
 // Splits a run among the domains that it touches.
-import ./span { Span, are_in_order }
+import ./span { Span }
 import ./totals { Millimetres }
 
 const shortest_sound_piece = 100
@@ -13,9 +13,12 @@ pub data Interval { span: Span, domain: DomainId }
 pub type Intervals = List<Interval>
   where every i in 1..it.size { it[i - 1].span.to <= it[i].span.from }
 
-// It has just its sound pieces. They're inside it, go from the top down, and don't overlap.
+// It has the sound pieces whose midpoints it holds, once they're joined, so they may reach into
+// other runs. They go from the top down, and don't overlap.
 pub data Run { span: Span, pieces: List<Span> }
-  where every piece in pieces { span.contains(piece) },
+  where every piece in pieces {
+    not piece.has_midpoint_above(span.from) and piece.has_midpoint_above(span.to)
+  },
     every i in 1..pieces.size { pieces[i - 1].to <= pieces[i].from }
 
 // All that one domain has of one run.
@@ -33,13 +36,6 @@ pub fn Run.split(self, intervals: Intervals) -> Map<DomainId, Part> {
 
   claim if succeeds {
     result.values().sum(part => part.sound_pieces) == @pieces.sum(sound_length)
-  }
-
-  // A run never gives its domains more sound core than was drilled.
-  claim if succeeds {
-    result.values().sum(part => part.sound_pieces) <= @span.to - @span.from
-  } by {
-    pieces_fit(@pieces, @span.from, @span.to)
   }
 
   // Each domain gets just what lies in it, and has no part if that's nothing.
@@ -158,14 +154,6 @@ pub spec fn sound_in(domain: DomainId, pieces: [Span], intervals: [Interval]) ->
   } else {
     0
   })
-}
-
-proof fn pieces_fit(pieces: [Span], top: Int, bottom: Int) {
-  require top <= bottom, are_in_order(pieces)
-  require every piece in pieces { top <= piece.from and piece.to <= bottom }
-  claim pieces.sum(sound_length) <= bottom - top
-
-  if pieces.last() is some(last) { pieces_fit(pieces[..pieces.size - 1], top, last.from) }
 }
 
 // An interval that starts below a run has none of it, and nor do those after that one.

@@ -3,7 +3,7 @@ import cores
 import ./domains { Domains }
 import ./ledger { Column, Ledger, gain, length_gained }
 import ./logs { Hole }
-import ./marks { LoggedRun }
+import ./marks { LoggedRun, joined, pieces_in }
 import ./sheet { Mistake, Name }
 import ./span { Span, are_apart }
 import ./split { DomainId, Interval, Intervals, Run, is_covered, length_in, sound_in }
@@ -151,9 +151,8 @@ spec fn owed_by_hole(
   runs: [LoggedRun],
   intervals: [Interval],
 ) -> Int {
-  sound = runs.flat_map(run => run.pieces).filter(piece => piece.is_sound).map(piece => piece.span)
   match column {
-    :sound_pieces => sound_in(domain, sound, intervals)
+    :sound_pieces => sound_in(domain, joined(pieces_in(runs)), intervals)
     :length => runs.sum(run => length_in(domain, run.span, intervals))
     :runs => runs.count(run => length_in(domain, run.span, intervals) > 0)
   }
