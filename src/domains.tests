@@ -43,6 +43,10 @@ test "two columns with one name are refused, since they could disagree" {
     == "two columns have the same name, on line 1"
 }
 
+test "a log's marks are ignored columns here" {
+  expect describe("piece_sound,Break_Below,{header}maybe,x,A,0,5,tuff") == "A: 0-5 tuff"
+}
+
 test "names that differ only in case are different names" {
   text = header + "A,0,5,tuff\nA,5,9,Tuff\na,0,5,tuff\n"
   expect describe(text) == "A: 0-5 tuff, 5-9 Tuff; a: 0-5 tuff"

@@ -92,3 +92,28 @@ test marked_refusal {
   "no,,A,0,900,0,500\n,,A,0,900,499,600" => "hole A: pieces 0-500 and 499-600 overlap"
   "no,,A,0,900,0,500\n,,A,0,900,0,500"   => "hole A: pieces 0-500 and 0-500 overlap"
 }
+
+fn marks_under(headings: Str, cells: Str) -> Text {
+  marks_in("{headings},{header}{cells},A,0,900,0,500")
+}
+
+test marks_under {
+  "\u{a0}piece_sound ", "no"         => "unsound, natural"
+  "break_below", "mechanical"        => "sound, mechanical"
+  "PIECE_SOUND", "no"                => "the heading piece_sound must have no capitals"
+  "\u{a0}break_beloW ", ""           => "the heading break_below must have no capitals"
+  "piece_sound,Piece_sound", "no,no" => "the heading piece_sound must have no capitals"
+  "piece_sound,piece_sound", "no,no" => "two columns have the same name, on line 1"
+}
+
+test "a mark's heading with capitals is refused even if the log has no rows" {
+  expect parse("Break_Below," + header) fails Mistake {
+    message: "the heading break_below must have no capitals",
+  }
+}
+
+test "any other misspelling makes an ignored column" {
+  heading =
+    each("piece sound", "Piece-Sound", "piecesound", "piece_sound\u{200b}", "brea\u{212a}_below")
+  expect marks_under(heading, each("no", "mechanical")) == "sound, natural"
+}

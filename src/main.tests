@@ -150,6 +150,15 @@ test "an unknown mark is refused, and so is a mark on a row with no piece" with 
   })
 }
 
+test "a mark's heading with capitals is refused" with scenarios {
+  with_example(() => {
+    write_file("domains", domains_header + "A,0,1000,granite\n")
+    write_file("a", log_header.trim() + ",Piece_Sound\nA,0,1000,0,500,no\n")
+    expect run_command("domains a")
+      == refusal(1, "a: the heading piece_sound must have no capitals")
+  })
+}
+
 test "a log that's left off the command line is pointed out" with scenarios {
   with_example(() => {
     write_file("domains", domains_header + "A,0,1000,granite\nB,0,1000,granite\n")

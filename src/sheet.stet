@@ -81,6 +81,13 @@ pub fn each_row<Row: csv.Csv + Owned>(text: Str, optional: [Str], handle: fn(Row
     }
   }
 
+  // An optional column that's misspelled isn't missed, so its cells would be ignored unnoticed.
+  for column in optional {
+    if reader.names.any(name => name != column and name.equals_no_case_ascii(column)) {
+      fail Mistake { message: "the heading {column} must have no capitals" }
+    }
+  }
+
   options = csv.RecordOptions { trim_cells: true, allow_missing: optional }
   while reader.next() catch e { fail Mistake { message: "{e}" } } {
     if reader.row.all(cell => unicode.trim(cell).is_empty()) { continue }
