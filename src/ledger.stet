@@ -86,7 +86,8 @@ fn add(parts: Map<DomainId, Part>) {
         + _rest.entry_list().sum(entry => entry.value.length)
       == parts.values().sum(each => each.length)
 
-    totals = Ledger.get(domain).plus(Totals.of_run(part.length, part.sound_pieces))
+    totals = Ledger.get(domain)
+        .plus(Totals.of_run(part.length, part.sound_pieces, part.unmarked_pieces))
       else fail TooLong {}
     updates.push(Update { domain, totals })
   }
@@ -117,27 +118,29 @@ pub fn snapshot(domain_count: Size) -> List<Totals> {
 // The claims' terms follow.
 
 // One of the numbers in a domain's totals.
-pub type Column = sound_pieces | length | runs
+pub type Column = sound_pieces | length | runs | unmarked_pieces
 
 pub spec fn Column.in_totals(self, totals: Totals) -> Int {
   match self {
     :sound_pieces => totals.sound_pieces
     :length => totals.length
     :runs => totals.runs
+    :unmarked_pieces => totals.unmarked_pieces
   }
 }
 
 // What one part of a run counts for.
-pub spec fn Column.in_part(self, length: Int, sound_pieces: Int) -> Int {
+pub spec fn Column.in_part(self, part: Part) -> Int {
   match self {
-    :sound_pieces => sound_pieces
-    :length => length
+    :sound_pieces => part.sound_pieces
+    :length => part.length
     :runs => 1
+    :unmarked_pieces => part.unmarked_pieces
   }
 }
 
 pub spec fn share(parts: Map<DomainId, Part>, domain: DomainId, column: Column) -> Int {
-  if parts.get(domain) is some(part) { column.in_part(part.length, part.sound_pieces) } else { 0 }
+  if parts.get(domain) is some(part) { column.in_part(part) } else { 0 }
 }
 
 // What a call has added to a domain, which is all that it wrote there less all that it read.
@@ -162,7 +165,7 @@ pub spec fn length_gained() -> Int {
 
 spec fn is_too_full(was: Totals, part: Part) -> Bool {
   any column: Column {
-    column.in_totals(was) + column.in_part(part.length, part.sound_pieces) > Int.max_value()
+    column != :unmarked_pieces and column.in_totals(was) + column.in_part(part) > Int.max_value()
   }
 }
 

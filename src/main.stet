@@ -1,4 +1,4 @@
-// rqd [--workers N] DOMAINS LOG...
+// rqd [--workers N] [--unmarked] DOMAINS LOG...
 import cli
 import cores
 import io
@@ -11,9 +11,12 @@ import ./workers
 
 // Prints each geological domain's length-weighted RQD, total length and run count, as CSV.
 data Options {
-  domains: cli.File,      // CSV with the columns hole, from_mm, to_mm, domain
-  logs: Logs,             // CSV with hole, run_from_mm, run_to_mm, piece_from_mm, piece_to_mm
+  domains: cli.File,  // CSV with the columns hole, from_mm, to_mm, domain
+  // CSV with hole, run_from_mm, run_to_mm, piece_from_mm, piece_to_mm, and optionally piece_sound,
+  // break_below
+  logs: Logs,
   workers: WorkerCount?,  // use at most N workers, instead of one for each core
+  unmarked: Bool,         // add the grade that each domain would get without the logs' marks
 }
 
 type Logs = List<cli.File> where it.size > 0
@@ -73,7 +76,7 @@ fn main() -> u8 {
   // No grades are printed unless the whole project was read and tallied.
   claim before io.with_stdout(_) { tally_files returned _ }
   claim never uses Stdout except [io.with_stdout, cli.read, cli.report]
-  claim before report.grades(given) { last tally_files returned all and all.domains == given }
+  claim before report.grades(given, _) { last tally_files returned all and all.domains == given }
 
   // Whenever they are, the holes with no log are pointed out.
   claim before report.Unlogged.note(given) {
@@ -91,7 +94,7 @@ fn main() -> u8 {
     }
   }
 
-  io.with_stdout(add => add(report.grades(tallied.domains))) catch e {
+  io.with_stdout(add => add(report.grades(tallied.domains, options.unmarked))) catch e {
     return io.report(3, "rqd: the output is incomplete: {e}")
   }
 

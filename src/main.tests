@@ -10,6 +10,7 @@ const marked_header =
   "hole,run_from_mm,run_to_mm,piece_from_mm,piece_to_mm,piece_sound,break_below\n"
 
 const grades_header = "domain,rqd_percent,sound_mm,total_mm,runs\n"
+const unmarked_header = "domain,rqd_percent,sound_mm,total_mm,runs,unmarked_percent\n"
 
 fn with_example(scene: fn()) {
   files = [("domains", example_domains), ("pieces", example_pieces)]
@@ -138,11 +139,71 @@ test "a gap or an unsound piece stops a join, with nothing said" with scenarios 
   })
 }
 
+test "the unmarked grade is a last column, which is empty for a domain with no core"
+    with scenarios {
+  with_example(() => {
+    write_file("domains", domains_header + "A,0,500,granite\nA,500,1100,dyke\nB,0,500,fault\n")
+    write_file(
+      "pieces",
+      marked_header + """
+        A,0,500,0,300,,
+        A,0,500,300,500,,mechanical
+        A,500,600,500,600,,mechanical
+        A,600,1100,600,880,,
+        A,600,1100,880,950,,
+        A,600,1100,950,1100,,
+        """,
+    )
+    expect run_command("--unmarked domains pieces") == CommandResult {
+      stdout: unmarked_header
+        + "dyke,100.0,600,600,2,88.3\nfault,,0,0,0,\ngranite,60.0,300,500,1,100.0\n",
+      stderr: "rqd: dyke: left out 130 mm of sound pieces, so that its grade isn't over 100%\n"
+        + "rqd: no log for 1 of 2 holes: B\n",
+    }
+  })
+}
+
+test "the unmarked grade stops at 100.0, with no note" with scenarios {
+  with_example(() => {
+    write_file("domains", domains_header + "A,0,450,shale\nA,450,550,fault\nA,550,1000,shale\n")
+    write_file(
+      "pieces",
+      marked_header + """
+        A,0,1000,0,90, Yes ,MECHANICAL
+        A,0,1000,90,180,\u{a0},Natural\u{a0}
+        A,0,1000,300,700,NO,
+        A,0,1000,700,820,,
+        A,0,1000,,,,
+        """,
+    )
+    expect run_command("--unmarked domains pieces") == CommandResult {
+      stdout: unmarked_header + "fault,0.0,0,100,1,100.0\nshale,33.3,300,900,1,13.3\n",
+    }
+  })
+}
+
+test "pieces that are only too long to add up without their marks aren't refused" with scenarios {
+  with_example(() => {
+    (deepest, middle) = (Int.max_value(), Int.max_value() / 2)
+    intervals = "A,0,{middle},x\nA,{middle},{middle + 1},y\nA,{middle + 1},{deepest},z\nB,0,100,y\n"
+    write_file("domains", domains_header + intervals)
+    write_file("pieces", marked_header + "A,0,{deepest},0,{deepest},no,\nB,0,100,0,100,,\n")
+    expect run_command("domains pieces") == CommandResult {
+      stdout: grades_header + "x,0.0,0,{middle},1\ny,99.0,100,101,2\nz,0.0,0,{middle},1\n",
+    }
+
+    expect run_command("--unmarked domains pieces") == CommandResult {
+      stdout: unmarked_header
+        + "x,0.0,0,{middle},1,0.0\ny,99.0,100,101,2,100.0\nz,0.0,0,{middle},1,0.0\n",
+    }
+  })
+}
+
 test "an unknown mark is refused, and so is a mark on a row with no piece" with scenarios {
   with_example(() => {
     write_file("domains", domains_header + "A,0,1000,granite\n")
     write_file("a", marked_header + "A,0,1000,0,500,yes,natural\nA,0,1000,500,900,no,mech\n")
-    expect run_command("domains a")
+    expect run_command("{each("", "--unmarked ")}domains a")
       == refusal(1, "a: break_below: must be natural or mechanical, on line 3")
     write_file("a", marked_header + "A,0,1000,,,yes,\n")
     expect run_command("domains a")

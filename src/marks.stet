@@ -20,12 +20,14 @@ pub fn apply(logged: [LoggedRun]) -> List<Run> {
   // The runs stay as they are, and each joined piece is given to exactly one of them.
   claim result.map(run => run.span) == logged.map(run => run.span)
   claim result.flat_map(run => run.pieces) == joined(pieces_in(logged))
+  claim result.flat_map(run => run.unmarked_pieces) == joined(without_marks(pieces_in(logged)))
 
   pieces = join(logged.flat_map(run => run.pieces))
   var runs = List<Run>(), first = 0
   for run in logged {
     end = pieces.partition_point(piece => piece.has_midpoint_above(run.span.to))
-    runs.push(Run { span: run.span, pieces: copy pieces[first..end] })
+    unmarked_pieces = run.pieces.map(piece => piece.span)
+    runs.push(Run { span: run.span, pieces: copy pieces[first..end], unmarked_pieces })
     first = end
   }
 
@@ -55,6 +57,10 @@ fn Piece.joins(self, lower: Piece) -> Bool {
 // The claims' terms follow. They're written from the ticket, and share nothing with the code above.
 
 pub spec fn pieces_in(runs: [LoggedRun]) -> [Piece] { runs.flat_map(run => run.pieces) }
+
+pub spec fn without_marks(pieces: [Piece]) -> [Piece] {
+  pieces.map(piece => Piece { span: piece.span, is_sound: true, break_below: :natural })
+}
 
 spec fn are_joined(upper: Piece, lower: Piece) -> Bool {
   upper.break_below == :mechanical

@@ -3,7 +3,9 @@
 import cores
 import server/scenarios { CommandResult, run_command }
 import ./main
-import ./projects { Cut, IntervalRow, LogRow, Project, Range, Rock, Rows, Shift, Slip, SlipKind }
+import ./projects {
+  Cut, IntervalRow, LogRow, Marks, Project, Range, Rock, Rows, Shift, Slip, SlipKind,
+}
 
 // Returns each run once, with its hole.
 fn runs_of(rows: Rows) -> List<(Int, Range)> {
@@ -66,19 +68,25 @@ fn sums_for(rows: Rows, rock: Rock) -> Sums {
   sums
 }
 
-fn graded(rows: Rows) -> CommandResult {
-  var stdout = "domain,rqd_percent,sound_mm,total_mm,runs\n", stderr = ""
+fn Sums.grade(self) -> Text {
+  if @total == 0 { return "" }
+  tenths = (2000 * min(@sound_pieces, @total) + @total) / (2 * @total)
+  "{tenths / 10}.{tenths % 10}"
+}
+
+fn without_marks(rows: Rows) -> Rows {
+  Rows { ..rows, logged: rows.logged.map(row => LogRow { ..row, marks: Marks {} }) }
+}
+
+fn graded(rows: Rows, has_unmarked: Bool = false) -> CommandResult {
+  var stdout = "domain,rqd_percent,sound_mm,total_mm,runs", stderr = ""
+  stdout.add(if has_unmarked { ",unmarked_percent\n" } else { "\n" })
   for rock in Rock.all {
     if not rows.intervals.any(row => row.rock == rock) { continue }
     sums = sums_for(rows, rock)
     sound = min(sums.sound_pieces, sums.total)
-    var grade = ""
-    if sums.total > 0 {
-      tenths = (2000 * sound + sums.total) / (2 * sums.total)
-      grade = "{tenths / 10}.{tenths % 10}"
-    }
-
-    stdout.add("{rock.name},{grade},{sound},{sums.total},{sums.runs}\n")
+    stdout.add("{rock.name},{sums.grade()},{sound},{sums.total},{sums.runs}")
+    stdout.add(if has_unmarked { ",{sums_for(without_marks(rows), rock).grade()}\n" } else { "\n" })
     if sums.sound_pieces > sound {
       stderr.add("rqd: {rock.name}: left out {sums.sound_pieces - sound} mm of sound pieces, ")
       stderr.add("so that its grade isn't over 100%\n")
@@ -182,9 +190,14 @@ fn mistakes(rows: Rows) -> List<Text> {
 // With any number of workers, the command has to report one of the mistakes and print no grades, or
 // else, if there are no mistakes, print the model's grades.
 fn expect_same_as_model(rows: Rows) {
-  var allowed =
+  refusals =
     mistakes(rows).map(mistake => CommandResult { exit_code: 1, stderr: "rqd: {mistake}\n" })
-  if allowed.is_empty() { allowed.push(graded(rows)) }
+  allowed = if refusals.is_empty() { [graded(rows)] } else { refusals }
+  allowed_with_option = if refusals.is_empty() {
+    [graded(rows, has_unmarked: true)]
+  } else {
+    refusals
+  }
 
   domains = rows.domains_file()
   logs = rows.log_files()
@@ -194,6 +207,7 @@ fn expect_same_as_model(rows: Rows) {
     for workers in [4, 2, 1] {
       outcome = run_command("-w {workers} domains a b")
       expect allowed.has(outcome)
+      expect allowed_with_option.has(run_command("--unmarked -w {workers} domains a b"))
       expect cores.count() == workers
     }
   })

@@ -41,12 +41,22 @@ pub fn unlogged(project: Domains, logged: [Hole]) -> Unlogged {
 }
 
 // A domain with no core has an empty grade, since 0 would say that it's the worst of rock.
-pub fn grades(domains: [Domain]) -> Text {
+pub fn grades(domains: [Domain], has_unmarked: Bool) -> Text {
   var sheet = csv.Writer.for_people(',', line_ending: :lf)
-  sheet.write_row(["domain", "rqd_percent", "sound_mm", "total_mm", "runs"])
+  var header: List<Text> = ["domain", "rqd_percent", "sound_mm", "total_mm", "runs"]
+  if has_unmarked { header.push("unmarked_percent") }
+  sheet.write_row(header)
   for Domain { name, totals } in domains {
     grade = totals.grade()?.text() else ""
-    sheet.write_row([name.trimmed, grade, "{totals.sound()}", "{totals.length}", "{totals.runs}"])
+    var row: List<Text> = [
+      name.trimmed,
+      grade,
+      "{totals.sound()}",
+      "{totals.length}",
+      "{totals.runs}",
+    ]
+    if has_unmarked { row.push(totals.unmarked_grade()?.text() else "") }
+    sheet.write_row(row)
   }
 
   sheet.take_text()

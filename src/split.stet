@@ -13,16 +13,23 @@ pub data Interval { span: Span, domain: DomainId }
 pub type Intervals = List<Interval>
   where every i in 1..it.size { it[i - 1].span.to <= it[i].span.from }
 
-// It has the sound pieces whose midpoints it holds, once they're joined, so they may reach into
-// other runs. They go from the top down, and don't overlap.
-pub data Run { span: Span, pieces: List<Span> }
+// They go from the top down, and don't overlap.
+pub type Pieces = List<Span> where every i in 1..it.size { it[i - 1].to <= it[i].from }
+
+// `pieces` are the sound ones whose midpoints it holds, once they're joined, so they may reach into
+// other runs. `unmarked_pieces` are those that it would have if the logs had no marks.
+pub data Run { span: Span, pieces: Pieces, unmarked_pieces: Pieces }
   where every piece in pieces {
     not piece.has_midpoint_above(span.from) and piece.has_midpoint_above(span.to)
   },
-    every i in 1..pieces.size { pieces[i - 1].to <= pieces[i].from }
+    every piece in unmarked_pieces { span.contains(piece) }
 
 // All that one domain has of one run.
-pub data Part { length: Millimetres = 0, sound_pieces: Millimetres = 0 }
+pub data Part {
+  length: Millimetres = 0,
+  sound_pieces: Millimetres = 0,
+  unmarked_pieces: Millimetres = 0,
+}
 
 // A stretch of a run that lies in no domain.
 pub data Gap { span: Span }
@@ -83,7 +90,8 @@ pub fn Run.split(self, intervals: Intervals) -> Map<DomainId, Part> {
     end = min(interval.span.to, @span.to)
     edit part = parts.get_or_insert(interval.domain, Part {})
     part.length += end - reached
-    part.sound_pieces += @sound_pieces_in(interval.span)
+    part.sound_pieces += sound_pieces_in(@pieces, interval.span)
+    part.unmarked_pieces += sound_pieces_in(@unmarked_pieces, interval.span)
     reached = end
   }
 
@@ -94,14 +102,14 @@ pub fn Run.split(self, intervals: Intervals) -> Map<DomainId, Part> {
 }
 
 // A piece is judged by its whole length, since a boundary is not a break in the rock.
-fn Run.sound_pieces_in(self, interval: Span) -> Millimetres {
-  claim result == sound_between(@pieces, interval.from, interval.to)
+fn sound_pieces_in(pieces: Pieces, interval: Span) -> Millimetres {
+  claim result == sound_between(pieces, interval.from, interval.to)
 
-  first = @pieces.partition_point(piece => piece.has_midpoint_above(interval.from))
-  end = @pieces.partition_point(piece => piece.has_midpoint_above(interval.to))
-  inside = @pieces[first..end]
-  prove sound_between(@pieces[..first], interval.from, interval.to) == 0
-  prove sound_between(@pieces[end..], interval.from, interval.to) == 0
+  first = pieces.partition_point(piece => piece.has_midpoint_above(interval.from))
+  end = pieces.partition_point(piece => piece.has_midpoint_above(interval.to))
+  inside = pieces[first..end]
+  prove sound_between(pieces[..first], interval.from, interval.to) == 0
+  prove sound_between(pieces[end..], interval.from, interval.to) == 0
   prove sound_between(inside, interval.from, interval.to) == inside.sum(sound_length)
   inside.sum(piece => if piece.length() >= shortest_sound_piece { piece.length() } else { 0 })
 }
@@ -132,6 +140,7 @@ spec fn has_its_share(
   part = parts.get(domain) else Part {}
   part.length == length_in(domain, run.span, intervals)
     and part.sound_pieces == sound_in(domain, run.pieces, intervals)
+    and part.unmarked_pieces == sound_in(domain, run.unmarked_pieces, intervals)
 }
 
 spec fn is_in_a_domain(depth: Int, intervals: [Interval]) -> Bool {
@@ -162,9 +171,12 @@ proof fn ignores_those_below(run: Run, intervals: Intervals, at: Int) {
   claim every domain: DomainId {
     length_in(domain, run.span, intervals) == length_in(domain, run.span, intervals[..at])
       and sound_in(domain, run.pieces, intervals) == sound_in(domain, run.pieces, intervals[..at])
+      and sound_in(domain, run.unmarked_pieces, intervals)
+        == sound_in(domain, run.unmarked_pieces, intervals[..at])
   }
 
   prove every each in intervals[at..] {
     sound_between(run.pieces, each.span.from, each.span.to) == 0
+      and sound_between(run.unmarked_pieces, each.span.from, each.span.to) == 0
   }
 }

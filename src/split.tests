@@ -9,7 +9,7 @@ fn interval(domain: DomainId, from: Millimetres, to: Millimetres) -> Interval {
 
 // Splits a run from 1000 to 2000, and returns each part's domain, length and sound pieces.
 fn parts_of(take pieces: List<Span>, intervals: Intervals) -> List<(Int, Int, Int)> {
-  run = Run { span: span(1000, 2000), pieces }
+  run = Run { span: span(1000, 2000), pieces, unmarked_pieces: [] }
   run.split(intervals)
     .map((domain, part) => (Int(domain), Int(part.length), Int(part.sound_pieces)))
 }

@@ -11,15 +11,25 @@ pub type Totals {
   pub readonly sound_pieces: Millimetres = 0,
   pub readonly length: Millimetres = 0,
   pub readonly runs: Count = 0,
+
+  // What `sound_pieces` would be if the logs had no marks. It's wide enough for any number of runs,
+  // so that a project is never refused on its account.
+  pub readonly unmarked_pieces: i128 = 0,
 }
+  claim 0 <= @unmarked_pieces <= @runs * Int.max_value()
 
 pub fn Totals.zero() -> Totals { Totals {} }
 
 // Returns what one run adds to a domain that has `length` of it.
-pub fn Totals.of_run(length: Millimetres, sound_pieces: Millimetres) -> Totals {
+pub fn Totals.of_run(
+  length: Millimetres,
+  sound_pieces: Millimetres,
+  unmarked_pieces: Millimetres,
+) -> Totals {
   claim result.sound_pieces == sound_pieces and result.length == length and result.runs == 1
+  claim result.unmarked_pieces == unmarked_pieces
 
-  Totals { sound_pieces, length, runs: 1 }
+  Totals { sound_pieces, length, runs: 1, unmarked_pieces }
 }
 
 // Returns the domain's sound length, which stops at its total length.
@@ -45,12 +55,13 @@ pub fn Totals.plus(self, other: Totals) -> Totals? {
     sum.sound_pieces == @sound_pieces + other.sound_pieces
       and sum.length == @length + other.length
       and sum.runs == @runs + other.runs
+      and sum.unmarked_pieces == @unmarked_pieces + other.unmarked_pieces
   }
 
   sound_pieces = try @sound_pieces.checked_add(other.sound_pieces)
   length = try @length.checked_add(other.length)
   runs = try @runs.checked_add(other.runs)
-  Totals { sound_pieces, length, runs }
+  Totals { sound_pieces, length, runs, unmarked_pieces: @unmarked_pieces + other.unmarked_pieces }
 }
 
 // Workers add runs in any order, and it makes no difference, even to whether the sum fits.
@@ -67,9 +78,13 @@ pub proof fn adding_is_exact(start: Totals, runs: [Totals]) {
   spec pieces = start.sound_pieces + runs.sum(run => run.sound_pieces)
   spec length = start.length + runs.sum(run => run.length)
   spec count = start.runs + runs.sum(run => run.runs)
+  spec unmarked = start.unmarked_pieces + runs.sum(run => run.unmarked_pieces)
   claim (added_in_turn(start, runs) is none) == (max(pieces, max(length, count)) > Int.max_value())
   claim if added_in_turn(start, runs) is some(sum) {
-    sum.sound_pieces == pieces and sum.length == length and sum.runs == count
+    sum.sound_pieces == pieces
+      and sum.length == length
+      and sum.runs == count
+      and sum.unmarked_pieces == unmarked
   }
 
   if runs.size > 0 { adding_is_exact(start, runs[..runs.size - 1]) }
@@ -92,4 +107,18 @@ pub fn Totals.grade(self) -> Percent? {
   if @length == 0 { return none }
   tenths = @sound().mul_div(1000, @length, :half_up) else panic("sound is at most length")
   Percent.units(tenths)
+}
+
+// Returns the grade that the domain would get if the logs had no marks.
+pub fn Totals.unmarked_grade(self) -> Percent? {
+  // It's the grade of any totals whose sound pieces are the unmarked ones.
+  claim every other: Totals {
+    if other.length == @length and other.sound_pieces == @unmarked_pieces {
+      result == other.grade()
+    }
+  }
+
+  claim if @unmarked_pieces >= @length > 0 { result == 100.0 }
+
+  Totals { sound_pieces: Int(min(@unmarked_pieces, i128(@length))), length: @length }.grade()
 }

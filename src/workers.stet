@@ -3,7 +3,7 @@ import cores
 import ./domains { Domains }
 import ./ledger { Column, Ledger, gain, length_gained }
 import ./logs { Hole }
-import ./marks { LoggedRun, joined, pieces_in }
+import ./marks { LoggedRun, joined, pieces_in, without_marks }
 import ./sheet { Mistake, Name }
 import ./span { Span, are_apart }
 import ./split { DomainId, Interval, Intervals, Run, is_covered, length_in, sound_in }
@@ -142,6 +142,7 @@ spec fn owed_by_run(domain: DomainId, column: Column, run: Run, intervals: [Inte
     :sound_pieces => sound_in(domain, run.pieces, intervals)
     :length => length
     :runs => if length > 0 { 1 } else { 0 }
+    :unmarked_pieces => sound_in(domain, run.unmarked_pieces, intervals)
   }
 }
 
@@ -155,5 +156,6 @@ spec fn owed_by_hole(
     :sound_pieces => sound_in(domain, joined(pieces_in(runs)), intervals)
     :length => runs.sum(run => length_in(domain, run.span, intervals))
     :runs => runs.count(run => length_in(domain, run.span, intervals) > 0)
+    :unmarked_pieces => sound_in(domain, joined(without_marks(pieces_in(runs))), intervals)
   }
 }

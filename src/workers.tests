@@ -50,5 +50,6 @@ test "all the core together may be longer than one domain can be" {
 test "the final check notices a millimetre too few or too many" {
   holes = logs.parse("hole,run_from_mm,run_to_mm,piece_from_mm,piece_to_mm\nA,5,30,,\nB,0,10,,")
   length = each(14, 15, 16)
-  expect has_all_core([Totals.of_run(20, 0), Totals.of_run(length, 0)], holes) == (length == 15)
+  expect has_all_core([Totals.of_run(20, 0, 0), Totals.of_run(length, 0, 0)], holes)
+    == (length == 15)
 }
