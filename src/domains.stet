@@ -17,7 +17,7 @@ pub type Domains { pub readonly names: List<Name>, pub readonly by_hole: Map<Nam
 
 pub fn parse(text: Str) -> Domains {
   var ids = Map<Name, DomainId>(), listed = Map<Name, List<Interval>>()
-  sheet.each_row<Row>(text, optional: [], row => {
+  sheet.each_row<Row>(text, optional: [], (row, _) => {
     invariant every _, id in ids { id < ids.size }
     invariant every _, intervals in listed, interval in intervals { interval.domain < ids.size }
 

@@ -13,8 +13,6 @@ data Row {
   run_to_mm: Millimetres,
   piece_from_mm: Millimetres?,
   piece_to_mm: Millimetres?,
-  piece_sound: Text?,
-  break_below: Text?,
 }
 
 Row is csv.Csv
@@ -36,11 +34,11 @@ pub type Hole {
 
 pub fn parse(text: Str) -> List<Hole> {
   var holes = Map<Name, Hole>()
-  sheet.each_row<Row>(text, MarkColumn.all.map(column => column.name), row => {
+  sheet.each_row<Row>(text, MarkColumn.all.map(column => column.name), (row, reader) => {
     run = sheet.span_of("run", row.run_from_mm, row.run_to_mm)
     edit hole = holes.get_or_insert_by(row.hole, () => Hole { name: row.hole })
     edit pieces = hole.pieces_by_run.get_or_insert(run, [])
-    if row.piece() is some(piece) {
+    if row.piece(reader) is some(piece) {
       if not run.contains(piece.span) {
         fail Mistake { message: "piece {piece.span} isn't inside run {run}" }
       }
@@ -52,15 +50,15 @@ pub fn parse(text: Str) -> List<Hole> {
   holes.values()
 }
 
-fn Row.piece(self) -> Piece? {
+fn Row.piece(self, reader: csv.Reader) -> Piece? {
   span = match (@piece_from_mm, @piece_to_mm) {
     (some(from), some(to)) => some(sheet.span_of("piece", from, to))
     (none, none) => none
     else => fail Mistake { message: "a piece needs both of its depths" }
   }
 
-  is_sound = not MarkColumn.piece_sound.is_unusual(@piece_sound else "", span is not none)
-  is_mechanical = MarkColumn.break_below.is_unusual(@break_below else "", span is not none)
+  is_sound = not MarkColumn.piece_sound.is_unusual(reader, span is not none)
+  is_mechanical = MarkColumn.break_below.is_unusual(reader, span is not none)
   Piece {
     span: try span,
     is_sound,
@@ -68,8 +66,9 @@ fn Row.piece(self) -> Piece? {
   }
 }
 
-// Reads one of the column's cells, and returns whether it has the unusual word.
-fn MarkColumn.is_unusual(self, cell: Str, has_piece: Bool) -> Bool {
+// Returns whether the reader's row has the unusual word in this column.
+fn MarkColumn.is_unusual(self, reader: csv.Reader, has_piece: Bool) -> Bool {
+  cell = reader.get(@name) else return false
   word = unicode.trim(cell)
   if word.is_empty() { return false }
   is_unusual = word.equals_no_case_ascii(@unusual)

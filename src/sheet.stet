@@ -69,16 +69,19 @@ fn explain(error: csv.RecordError, reader: csv.Reader) -> Text {
 }
 
 // Calls `handle` with each row that isn't blank. A mistake that it finds is given the row's line.
-// The file may leave out the `optional` columns.
-pub fn each_row<Row: csv.Csv + Owned>(text: Str, optional: [Str], handle: fn(Row) fails Mistake) {
+// The file may leave out the `optional` columns. `handle` gets those cells from the reader, since
+// decoding a Row that lacks a column is slow.
+pub fn each_row<Row: csv.Csv + Owned>(
+  text: Str,
+  optional: [Str],
+  handle: fn(Row, csv.Reader) fails Mistake,
+) {
   var reader = csv.named_reader(text, ',') catch e { fail Mistake { message: "{e}" } }
   reader.rename_columns(name => unicode.trim(name)) catch e { fail Mistake { message: "{e}" } }
 
   // Decoding would only miss a column once there's a row, so an empty file would pass.
   for column in csv.column_names<Row>() {
-    if not reader.names.has(column) and not optional.has(column) {
-      fail Mistake { message: "there's no column {column}" }
-    }
+    if not reader.names.has(column) { fail Mistake { message: "there's no column {column}" } }
   }
 
   // An optional column that's misspelled isn't missed, so its cells would be ignored unnoticed.
@@ -88,12 +91,13 @@ pub fn each_row<Row: csv.Csv + Owned>(text: Str, optional: [Str], handle: fn(Row
     }
   }
 
-  options = csv.RecordOptions { trim_cells: true, allow_missing: optional }
   while reader.next() catch e { fail Mistake { message: "{e}" } } {
     if reader.row.all(cell => unicode.trim(cell).is_empty()) { continue }
-    row = reader.decode<Row>(options) catch e { fail Mistake { message: explain(e, reader) } }
+    row = reader.decode<Row>(csv.RecordOptions { trim_cells: true }) catch e {
+      fail Mistake { message: explain(e, reader) }
+    }
 
-    handle(row) catch e {
+    handle(row, reader) catch e {
       fail Mistake { message: "{e.message}, on line {reader.line}" }
     }
   }
