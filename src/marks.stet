@@ -23,8 +23,20 @@ pub fn apply(logged: [LoggedRun]) -> List<Run> {
   claim result.flat_map(run => run.unmarked_pieces) == joined(without_marks(pieces_in(logged)))
 
   pieces = join(logged.flat_map(run => run.pieces))
+  proof pieces_are_in_order(logged)
+  proof joined_are_in_order(pieces_in(logged))
+  proof unmarked_are_as_logged(pieces_in(logged))
   var runs = List<Run>(), first = 0
-  for run in logged {
+  for at, run in logged {
+    invariant runs.map(each => each.span) == logged[..at].map(each => each.span)
+    invariant 0 <= first <= pieces.size
+    invariant runs.flat_map(each => each.pieces) == pieces[..first]
+    invariant runs.flat_map(each => each.unmarked_pieces)
+      == pieces_in(logged[..at]).map(piece => piece.span)
+    invariant every piece in pieces[first..] {
+      at == 0 or not piece.has_midpoint_above(logged[at - 1].span.to)
+    }
+
     end = pieces.partition_point(piece => piece.has_midpoint_above(run.span.to))
     unmarked_pieces = run.pieces.map(piece => piece.span)
     runs.push(Run { span: run.span, pieces: copy pieces[first..end], unmarked_pieces })
@@ -83,4 +95,33 @@ pub spec fn joined(pieces: [Piece]) -> [Span] {
   }
 
   above[..above.size - 1] + [Span { from: above[above.size - 1].from, to: last.span.to }]
+}
+
+proof fn pieces_are_in_order(runs: [LoggedRun]) {
+  require are_in_order(runs.map(run => run.span))
+  claim are_in_order(pieces_in(runs).map(piece => piece.span))
+  claim every piece in pieces_in(runs) {
+    runs.size > 0 and piece.span.to <= runs[runs.size - 1].span.to
+  }
+
+  if runs.size > 0 { pieces_are_in_order(runs[..runs.size - 1]) }
+}
+
+proof fn joined_are_in_order(pieces: [Piece]) {
+  require are_in_order(pieces.map(piece => piece.span))
+  claim are_in_order(joined(pieces))
+  claim every span in joined(pieces) {
+    pieces.size > 0 and span.to <= pieces[pieces.size - 1].span.to
+  }
+
+  if pieces.size > 0 { joined_are_in_order(pieces[..pieces.size - 1]) }
+}
+
+proof fn unmarked_are_as_logged(pieces: [Piece]) {
+  claim joined(without_marks(pieces)) == pieces.map(piece => piece.span)
+
+  if pieces.size > 0 {
+    unmarked_are_as_logged(pieces[..pieces.size - 1])
+    prove without_marks(pieces)[..pieces.size - 1] == without_marks(pieces[..pieces.size - 1])
+  }
 }

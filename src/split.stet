@@ -165,6 +165,30 @@ pub spec fn sound_in(domain: DomainId, pieces: [Span], intervals: [Interval]) ->
   })
 }
 
+// What a domain has of several lists of pieces is what it has of them all together.
+pub proof fn shares_add_up(runs: [Run], pieces: fn(Run) -> List<Span>, intervals: [Interval]) {
+  claim every domain: DomainId {
+    runs.sum(run => sound_in(domain, pieces(run), intervals))
+      == sound_in(domain, runs.flat_map(pieces), intervals)
+  }
+
+  if runs.last() is some(last) {
+    above = runs[..runs.size - 1]
+    shares_add_up(above, pieces, intervals)
+    prove runs.flat_map(pieces) == above.flat_map(pieces) + pieces(last)
+    two_shares_add_up(above.flat_map(pieces), pieces(last), intervals)
+  }
+}
+
+proof fn two_shares_add_up(a: [Span], b: [Span], intervals: [Interval]) {
+  claim every domain: DomainId {
+    sound_in(domain, a + b, intervals)
+      == sound_in(domain, a, intervals) + sound_in(domain, b, intervals)
+  }
+
+  if intervals.size > 0 { two_shares_add_up(a, b, intervals[..intervals.size - 1]) }
+}
+
 // An interval that starts below a run has none of it, and nor do those after that one.
 proof fn ignores_those_below(run: Run, intervals: Intervals, at: Int) {
   require 0 <= at < intervals.size, intervals[at].span.from >= run.span.to

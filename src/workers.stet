@@ -81,7 +81,8 @@ fn process(domains: Domains, hole: Hole) {
 
   intervals = domains.by_hole.get(hole.name)
     else fail Mistake { message: "hole {hole.name} has no domain intervals" }
-  runs = marks.apply(hole.runs())
+  logged_runs = hole.runs()
+  runs = marks.apply(logged_runs)
   for done, run in runs {
     invariant every each in runs[..done] { is_covered(each.span, intervals) }
     invariant length_gained()
@@ -92,6 +93,8 @@ fn process(domains: Domains, hole: Hole) {
 
     process_run(hole.name, run, intervals)
   }
+
+  proof runs_add_up(logged_runs, runs, intervals)
 }
 
 fn process_run(hole: Name, run: Run, intervals: Intervals) {
@@ -157,5 +160,19 @@ spec fn owed_by_hole(
     :length => runs.sum(run => length_in(domain, run.span, intervals))
     :runs => runs.count(run => length_in(domain, run.span, intervals) > 0)
     :unmarked_pieces => sound_in(domain, joined(without_marks(pieces_in(runs))), intervals)
+  }
+}
+
+proof fn runs_add_up(logged: [LoggedRun], runs: [Run], intervals: [Interval]) {
+  require runs.map(run => run.span) == logged.map(run => run.span)
+  require runs.flat_map(run => run.pieces) == joined(pieces_in(logged))
+  require runs.flat_map(run => run.unmarked_pieces) == joined(without_marks(pieces_in(logged)))
+  claim every domain: DomainId, column: Column {
+    runs.sum(run => owed_by_run(domain, column, run, intervals))
+      == owed_by_hole(domain, column, logged, intervals)
+  } by {
+    cases column
+    split.shares_add_up(runs, run => run.pieces, intervals)
+    split.shares_add_up(runs, run => run.unmarked_pieces, intervals)
   }
 }
