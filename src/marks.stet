@@ -1,4 +1,6 @@
 // What a logger's marks say of each piece, and which pieces that leaves to be graded.
+part proofs/marks
+
 import ./span { Span, are_in_order }
 import ./split { Run }
 
@@ -22,14 +24,20 @@ pub fn apply(logged: [LoggedRun]) -> List<Run> {
   claim result.flat_map(run => run.pieces) == joined(pieces_in(logged))
   claim result.flat_map(run => run.unmarked_pieces) == joined(without_marks(pieces_in(logged)))
 
+  // So Run's guard never fails, and each piece is given to the run that holds its midpoint.
+  claim never panics
+
   pieces = join(logged.flat_map(run => run.pieces))
   proof pieces_are_in_order(logged)
   proof joined_are_in_order(pieces_in(logged))
   proof unmarked_are_as_logged(pieces_in(logged))
+  proof joined_are_cored(logged)
   var runs = List<Run>(), first = 0
   for at, run in logged {
     invariant runs.map(each => each.span) == logged[..at].map(each => each.span)
     invariant 0 <= first <= pieces.size
+    invariant first == 0
+      or (at > 0 and pieces[first - 1].has_midpoint_above(logged[at - 1].span.to))
     invariant runs.flat_map(each => each.pieces) == pieces[..first]
     invariant runs.flat_map(each => each.unmarked_pieces)
       == pieces_in(logged[..at]).map(piece => piece.span)
@@ -38,6 +46,13 @@ pub fn apply(logged: [LoggedRun]) -> List<Run> {
     }
 
     end = pieces.partition_point(piece => piece.has_midpoint_above(run.span.to))
+    prove at == 0 or logged[at - 1].span.to <= run.span.to
+    prove every i in 1..pieces.size { pieces[i - 1].to <= pieces[i].from }
+    prove every i in 0..pieces.size, j in 0..i { pieces[j].to <= pieces[i].from }
+    prove first == 0 or pieces[first - 1].has_midpoint_above(run.span.to)
+    prove 0 <= end <= pieces.size
+    prove every i in end..pieces.size { not pieces[i].has_midpoint_above(run.span.to) }
+    prove first <= end
     unmarked_pieces = run.pieces.map(piece => piece.span)
     runs.push(Run { span: run.span, pieces: copy pieces[first..end], unmarked_pieces })
     first = end
@@ -97,31 +112,63 @@ pub spec fn joined(pieces: [Piece]) -> [Span] {
   above[..above.size - 1] + [Span { from: above[above.size - 1].from, to: last.span.to }]
 }
 
-proof fn pieces_are_in_order(runs: [LoggedRun]) {
+spec fn holds(span: Span, depth: Int) -> Bool { span.from <= depth < span.to }
+
+// Cutting a piece in two at a mechanical break leaves the same pieces to be graded.
+pub proof fn a_cut_changes_nothing(
+  above: [Piece],
+  whole: Piece,
+  upper: Piece,
+  lower: Piece,
+  below: [Piece],
+) {
+  require upper.span.from == whole.span.from,
+    upper.span.to == lower.span.from,
+    lower.span.to == whole.span.to
+  require upper.is_sound == whole.is_sound, lower.is_sound == whole.is_sound
+  require upper.break_below == :mechanical, lower.break_below == whole.break_below
+  claim joined(above + [upper, lower] + below) == joined(above + [whole] + below)
+
+  if below.last() is some(last) {
+    rest = below[..below.size - 1]
+    a_cut_changes_nothing(above, whole, upper, lower, rest)
+    prove (above + [upper, lower] + below)[..above.size + below.size + 1]
+      == above + [upper, lower] + rest
+    prove (above + [whole] + below)[..above.size + below.size] == above + [whole] + rest
+  } else {
+    prove (above + [upper, lower] + below)[..above.size + 1] == above + [upper]
+    prove (above + [upper])[..above.size] == above
+    prove (above + [whole] + below)[..above.size] == above
+    prove joined(above + [upper, lower] + below) == joined(above + [whole] + below) by {
+      unfold joined(above + [upper, lower] + below) 2
+    }
+  }
+}
+
+// A millimetre of sound core is in exactly one joined piece, and any other millimetre is in none.
+pub proof fn only_sound_core_is_graded(runs: [LoggedRun], depth: Int) {
   require are_in_order(runs.map(run => run.span))
-  claim are_in_order(pieces_in(runs).map(piece => piece.span))
+
+  spec times_graded = joined(pieces_in(runs)).count(span => holds(span, depth))
+  claim times_graded <= 1
   claim every piece in pieces_in(runs) {
-    runs.size > 0 and piece.span.to <= runs[runs.size - 1].span.to
+    if holds(piece.span, depth) {
+      times_graded == if piece.is_sound { 1 } else { 0 }
+    }
   }
 
-  if runs.size > 0 { pieces_are_in_order(runs[..runs.size - 1]) }
+  claim if times_graded > 0 { pieces_in(runs).any(piece => holds(piece.span, depth)) }
+
+  pieces_are_in_order(runs)
+  joining_keeps_each_depth(pieces_in(runs), depth)
+  one_piece_holds_a_depth(pieces_in(runs), depth)
 }
 
-proof fn joined_are_in_order(pieces: [Piece]) {
-  require are_in_order(pieces.map(piece => piece.span))
-  claim are_in_order(joined(pieces))
-  claim every span in joined(pieces) {
-    pieces.size > 0 and span.to <= pieces[pieces.size - 1].span.to
-  }
+// A hole never gives more sound core than its length.
+pub proof fn sound_core_fits_its_hole(runs: [LoggedRun]) {
+  claim joined(pieces_in(runs)).sum(span => span.to - span.from)
+    <= runs.sum(run => run.span.to - run.span.from)
 
-  if pieces.size > 0 { joined_are_in_order(pieces[..pieces.size - 1]) }
-}
-
-proof fn unmarked_are_as_logged(pieces: [Piece]) {
-  claim joined(without_marks(pieces)) == pieces.map(piece => piece.span)
-
-  if pieces.size > 0 {
-    unmarked_are_as_logged(pieces[..pieces.size - 1])
-    prove without_marks(pieces)[..pieces.size - 1] == without_marks(pieces[..pieces.size - 1])
-  }
+  joining_adds_no_length(pieces_in(runs))
+  pieces_fit_their_runs(runs)
 }
