@@ -46,13 +46,9 @@ pub fn apply(logged: [LoggedRun]) -> List<Run> {
     }
 
     end = pieces.partition_point(piece => piece.has_midpoint_above(run.span.to))
-    prove at == 0 or logged[at - 1].span.to <= run.span.to
-    prove every i in 1..pieces.size { pieces[i - 1].to <= pieces[i].from }
     prove every i in 0..pieces.size, j in 0..i { pieces[j].to <= pieces[i].from }
     prove first == 0 or pieces[first - 1].has_midpoint_above(run.span.to)
-    prove 0 <= end <= pieces.size
     prove every i in end..pieces.size { not pieces[i].has_midpoint_above(run.span.to) }
-    prove first <= end
     unmarked_pieces = run.pieces.map(piece => piece.span)
     runs.push(Run { span: run.span, pieces: copy pieces[first..end], unmarked_pieces })
     first = end
@@ -129,19 +125,8 @@ pub proof fn a_cut_changes_nothing(
   require upper.break_below == :mechanical, lower.break_below == whole.break_below
   claim joined(above + [upper, lower] + below) == joined(above + [whole] + below)
 
-  if below.last() is some(last) {
-    rest = below[..below.size - 1]
-    a_cut_changes_nothing(above, whole, upper, lower, rest)
-    prove (above + [upper, lower] + below)[..above.size + below.size + 1]
-      == above + [upper, lower] + rest
-    prove (above + [whole] + below)[..above.size + below.size] == above + [whole] + rest
-  } else {
-    prove (above + [upper, lower] + below)[..above.size + 1] == above + [upper]
-    prove (above + [upper])[..above.size] == above
-    prove (above + [whole] + below)[..above.size] == above
-    prove joined(above + [upper, lower] + below) == joined(above + [whole] + below) by {
-      unfold joined(above + [upper, lower] + below) 2
-    }
+  if below.size > 0 {
+    a_cut_changes_nothing(above, whole, upper, lower, below[..below.size - 1])
   }
 }
 

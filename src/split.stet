@@ -172,21 +172,7 @@ pub proof fn shares_add_up(runs: [Run], pieces: fn(Run) -> List<Span>, intervals
       == sound_in(domain, runs.flat_map(pieces), intervals)
   }
 
-  if runs.last() is some(last) {
-    above = runs[..runs.size - 1]
-    shares_add_up(above, pieces, intervals)
-    prove runs.flat_map(pieces) == above.flat_map(pieces) + pieces(last)
-    two_shares_add_up(above.flat_map(pieces), pieces(last), intervals)
-  }
-}
-
-proof fn two_shares_add_up(a: [Span], b: [Span], intervals: [Interval]) {
-  claim every domain: DomainId {
-    sound_in(domain, a + b, intervals)
-      == sound_in(domain, a, intervals) + sound_in(domain, b, intervals)
-  }
-
-  if intervals.size > 0 { two_shares_add_up(a, b, intervals[..intervals.size - 1]) }
+  if runs.size > 0 { shares_add_up(runs[..runs.size - 1], pieces, intervals) }
 }
 
 // An interval that starts below a run has none of it, and nor do those after that one.

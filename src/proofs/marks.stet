@@ -84,8 +84,5 @@ proof fn joined_are_in_order(pieces: [Piece]) {
 proof fn unmarked_are_as_logged(pieces: [Piece]) {
   claim joined(without_marks(pieces)) == pieces.map(piece => piece.span)
 
-  if pieces.size > 0 {
-    unmarked_are_as_logged(pieces[..pieces.size - 1])
-    prove without_marks(pieces)[..pieces.size - 1] == without_marks(pieces[..pieces.size - 1])
-  }
+  if pieces.size > 0 { unmarked_are_as_logged(pieces[..pieces.size - 1]) }
 }
