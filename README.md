@@ -1,7 +1,7 @@
 # rqd
 
 Grades each geological domain of a drilling project by its length-weighted RQD: the share of its
-core that's in pieces at least 100 mm long. Several workers process holes at once. A run that
+core that's in sound pieces at least 100 mm long. Several workers process holes at once. A run that
 crosses a domain boundary is split there, and each piece goes to the domain that holds its midpoint.
 
     $ stet build -o tmp/rqd
@@ -12,7 +12,7 @@ crosses a domain boundary is split there, and each piece goes to the domain that
 
 ## Input
 
-    rqd [--workers N] DOMAINS LOG...
+    rqd [--workers N] [--unmarked] DOMAINS LOG...
 
 The files are UTF-8 CSV with a header, and depths are whole millimetres. Rows and columns may come
 in any order, and other columns are ignored. There's a worker for each core, or at most N.
@@ -32,6 +32,46 @@ character that Unicode calls default ignorable, such as a zero-width space or a 
 All other names are compared exactly. So case, letters that look alike and two encodings of one
 accent still make separate domains.
 
+## Marks
+
+A log may have either or both of two more columns, and may be mixed with logs that don't.
+
+- `piece_sound` is `yes`, or `no` for a soft or weathered piece.
+- `break_below` describes the break at the piece's deeper end. It's `natural`, or `mechanical` if
+  drilling or handling made it.
+
+An empty cell or a missing column means `yes` or `natural`. The spaces around a word are dropped, and
+any of its letters may be a capital. Here, an 80 mm piece counts as part of the one above it, and a
+200 mm piece in the fault doesn't count:
+
+    $ cat example/marked.csv
+    hole,run_from_mm,run_to_mm,piece_from_mm,piece_to_mm,piece_sound,break_below
+    DH1,0,1500,0,700,yes,mechanical
+    DH1,0,1500,700,780,yes,natural
+    DH1,0,1500,780,1450,,
+    DH1,1500,3000,1500,1900,,
+    DH1,1500,3000,1950,2150,no,
+    DH2,0,500,,,,
+    DH2,500,1500,550,1300,,
+    $ tmp/rqd --unmarked example/domains.csv example/marked.csv
+    domain,rqd_percent,sound_mm,total_mm,runs,unmarked_percent
+    fault,0.0,0,1600,3,12.5
+    granite,89.7,2600,2900,3,86.9
+
+An unsound piece never counts, however long, but its core still counts toward total length.
+
+Two pieces of a hole are joined if the upper one's break is mechanical, the lower one starts exactly
+where it ends, and both are sound. Joins chain, and cross the ends of runs, even into another log. A
+joined piece is graded as one piece, by its whole length and its own midpoint. A mechanical break
+that joins nothing isn't a mistake, so **a gap of 1 mm stops a join with nothing said.**
+
+`--unmarked` adds a last column, `unmarked_percent`, which is the grade that the domain would get if
+both columns were taken out of every log. It changes nothing else.
+
+Anything else in either column is refused, and so is a word on a row with no piece, and a heading
+that differs from one of the two only in capitals, such as `Piece_Sound`. **Any other misspelling,**
+such as `piece sound`, **makes an ignored column,** whose marks have no effect.
+
 ## Output
 
 There's a row for each domain, in order of name. A split run counts as one run in each domain that
@@ -49,9 +89,9 @@ is noticed, a last line on standard error names every such hole, and the exit co
 A hole that's only partly logged isn't pointed out. So if a hole is spread over several logs, one of
 them can still be left off with nothing said.
 
-The exit code is 1 for a mistake in the input, such as a bad name, an overlap, a piece outside its
-run or core in no domain. It's 2 for a wrong command line or a file that can't be read, and 3 if the
-output can't be written, or 141 if its reader has gone.
+The exit code is 1 for a mistake in the input, such as a bad name or mark, an overlap, a piece
+outside its run or core in no domain. It's 2 for a wrong command line or a file that can't be read,
+and 3 if the output can't be written, or 141 if its reader has gone.
 
 The time grows in step with the number of rows, unless a single run crosses tens of thousands of
 different domains. One that crosses 100,000 takes a few seconds.
@@ -64,8 +104,8 @@ output. They're about calls that finish, so they don't rule out a crash.
 Proved, for every input:
 
 - Every log on the command line is read, and no grades are printed if one can't be.
-- Joining the logs keeps every run and piece, and adds none. Each hole is then processed exactly
-  once, with each of its runs and pieces once.
+- Merging the logs keeps every run and piece, with its marks, and adds none. Each hole is then
+  processed exactly once, with each of its runs and pieces once.
 - Whenever grades are printed, each hole that was read from the domains file is either processed or
   listed as having no log, and never both. That list is in order of name, with no hole twice, and is
   reported unless it's empty.
@@ -73,12 +113,19 @@ Proved, for every input:
   other text is refused as a name.
 - The parts of a split run add up exactly to its length, and each domain's part is just the
   millimetres that lie in that domain.
-- The split gives each piece of 100 mm or more to the domain that holds its midpoint, exactly once,
-  and gives shorter pieces to none. A run never gives out more sound core than its length.
+- A hole's pieces are joined just as described above. Each millimetre of a sound piece is then in
+  exactly one joined piece, and no other millimetre is in any. (A sound piece that joins nothing is
+  a joined piece by itself.) So a hole never gives more sound core than its length.
+- Cutting a piece in two, with both halves as sound as it was and the cut marked mechanical, leaves
+  the same joined pieces.
+- Each joined piece goes to just the run that holds its midpoint. The split gives it to the domain
+  that holds its midpoint, exactly once, if it's 100 mm or more, and otherwise to none.
 - Recording a run adds each part to the totals that it read for that domain, and writes to no other
   domain. If a total wouldn't fit, it writes nothing.
 - So what a hole adds to each domain's sound pieces, total length and run count is just that
   domain's share, and the lengths that it adds come to all of its core.
+- What a hole adds toward a domain's unmarked grade is just the sound pieces that it would add with
+  no marks, and that grade follows from them as any other does. They never get a project refused.
 - The totals that go to the report are read from the ledger after the last hole has finished.
 - Any number of runs, added one after another, give the same totals in any order.
 - A domain's sound length never exceeds its total length. Sound core is left out only if the whole
@@ -99,6 +146,10 @@ Only tested:
   Simulated workers race, and what they see has to match some sequential order.
 - The final totals are the same for any number of workers. The whole command is compared with a slow
   model on generated projects, and on 500 holes (a million pieces) with real threads.
+- What's printed doesn't change when pieces are cut, and `--unmarked` only adds its column. Both are
+  compared with the model for 1, 2 and 4 workers. A script breaks up 100 holes of known rock, and
+  compares `unmarked_percent` with a run on the same logs without their marks.
+- Reading the marks, and refusing a bad word, a word with no piece or a heading with capitals.
 - Holes really get as many workers as were asked for, up to the number of cores. A script counts the
   program's threads.
 - Reading the files' rows, and refusing a bad row or intervals that overlap. Slips are made in the

@@ -3,6 +3,7 @@ import server/scenarios { CommandResult, main_host, run_command, start_command, 
 
 const example_domains: [u8] = embed "../example/domains.csv"
 const example_pieces: [u8] = embed "../example/pieces.csv"
+const example_marked: [u8] = embed "../example/marked.csv"
 const domains_header = "hole,from_mm,to_mm,domain\n"
 const log_header = "hole,run_from_mm,run_to_mm,piece_from_mm,piece_to_mm\n"
 
@@ -27,6 +28,15 @@ test "the README's example, with any number of workers" with scenarios {
       == CommandResult {
         stdout: grades_header + "fault,12.5,200,1600,3\ngranite,86.9,2520,2900,3\n",
       }
+  })
+}
+
+test "the README's marked log" with scenarios {
+  with_example(() => {
+    write_file("marked", example_marked)
+    expect run_command("--unmarked domains marked") == CommandResult {
+      stdout: unmarked_header + "fault,0.0,0,1600,3,12.5\ngranite,89.7,2600,2900,3,86.9\n",
+    }
   })
 }
 
