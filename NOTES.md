@@ -6,15 +6,17 @@ None.
 
 ## Rules that must always hold
 
-1. No core is lost or counted twice: the parts of a split run add up exactly to the run's length,
-   and each domain gets the millimetres that lie in it.
-2. A piece counts just if it's sound and at least 100 mm long. It counts whole, and only for the
-   domain that holds its midpoint. Pieces that are joined across mechanical breaks are one piece.
+1. No core is lost or counted twice: the parts of a split run add up exactly to the run's length in
+   the range of depths, and each domain gets those of the millimetres that lie in it.
+2. A piece counts just if it's sound, is at least 100 mm long and has its midpoint in the range. It
+   counts whole, and only for the domain that holds its midpoint. Pieces that are joined across
+   mechanical breaks are one piece.
 3. A domain's sound length never exceeds its total length, so its grade is from 0 to 100 percent.
 4. The sound and total lengths of all the domains that a run touches change as one step. A joined
    piece is added in the step of the run that holds its midpoint.
 5. The final totals are the same whatever the number of workers.
-6. Logs that contradict themselves or the domains are refused, and no grades are printed.
+6. Logs that contradict themselves or the domains are refused, even if the mistake is outside the
+   range, and no grades are printed.
 7. Whenever grades are printed, every hole in the domains file is either counted in them or named as
    having no log, and never both, whatever the number of workers.
 8. No grades are printed from a project in which a hole's or a domain's name is blank or holds a
@@ -24,8 +26,12 @@ None.
    changes any domain's `rqd_percent` or `sound_mm`.
 10. No millimetre of an unsound piece is ever in `sound_mm`, and no millimetre is in it twice. So a
     hole never gives more sound core than its length, though a run may.
-11. `unmarked_percent` is always the grade of the same logs without their marks, whatever the number
-    of workers. Asking for it changes no other column, nor standard error or the exit code.
+11. `unmarked_percent` is always the grade of the same logs without their marks, in the same range,
+    whatever the number of workers. Asking for it changes no other column, nor standard error or the
+    exit code.
+12. Two ranges that meet lose no core between them and share none: a domain's two `total_mm` add up
+    to its `total_mm` for the range that they make together.
+13. A range that takes in all the core gives the same answers as no range.
 
 ## Other rules
 
@@ -39,13 +45,19 @@ None.
   too. In the domains file, such columns are ignored like any other.
 - Core that lies in no domain is refused.
 - A midpoint that's exactly on a boundary belongs to the deeper domain, or the deeper run.
-- A piece is judged by its whole length, even if a boundary crosses it.
+- A piece is judged by its whole length, even if a boundary or an end of the range crosses it. Joins
+  cross the ends of the range too.
+- With a range, the limit on a domain's sound length is its core in that range. So the `sound_mm` of
+  two ranges that meet may add up to less than that of the range that they make together.
+- `--from` and `--to` take only digits, so 500.0 and +500 are refused there. They may be deeper than
+  any depth that a file can give, up to the 5,000 digits that Stet reads.
 - A run may cross several boundaries. If it meets one domain twice, those stretches are one part.
 - Lost core inside a run counts toward total length. Depths between runs don't count at all.
 - A hole may have intervals and no log, but not a log and no intervals. A domains file with no
   intervals is refused.
 - When grades are printed, the holes that have intervals and no row in any log are named in one line
-  on standard error, after any other notes. A row with no piece counts as a log.
+  on standard error, after any other notes. A row with no piece counts as a log. The range makes no
+  difference to that line, so a hole that's only logged outside it isn't named.
 - That line puts no quotes around a name, even one that holds a comma.
 - Rows with the same hole and run depths are one run, so repeating a run adds no length. A repeated
   piece is refused as an overlap.
@@ -61,5 +73,5 @@ None.
 - A domain's name that a spreadsheet would run as a formula is printed with `'` before it.
 - Only one mistake is reported in each attempt. If several logs are bad or can't be read, which one
   is reported, and so whether the exit code is 1 or 2, can depend on the workers.
-- Totals that would pass 2^63 - 1 mm are refused. If a domain's sound pieces would only pass that
-  without their marks, nothing is refused, and its `unmarked_percent` is 100.0.
+- Totals that would pass 2^63 - 1 mm in the range are refused. If a domain's sound pieces would only
+  pass that without their marks, nothing is refused, and its `unmarked_percent` is 100.0.
