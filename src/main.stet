@@ -7,6 +7,7 @@ import ./domains
 import ./logs
 import ./report
 import ./sheet { Mistake }
+import ./span { DepthRange }
 import ./workers
 
 // Prints each geological domain's length-weighted RQD, total length and run count, as CSV.
@@ -46,7 +47,7 @@ fn tally_files(options: Options) -> Tallied {
   }
 
   claim before logs.merge(given) { given.size == options.logs.size }
-  claim before workers.tally(_, given) {
+  claim before workers.tally(_, given, _) {
     last logs.merge returned merged and identical(merged, given)
   }
 
@@ -54,7 +55,7 @@ fn tally_files(options: Options) -> Tallied {
 
   // Each hole in the domains file is either tallied or said to have no log, and never both.
   claim if succeeds {
-    any workers.tally(listed, counted) returned _ {
+    any workers.tally(listed, counted, _) returned _ {
       result.unlogged.hole_count == listed.by_hole.size and every name, _ in listed.by_hole {
         counted.any(hole => hole.name == name) != result.unlogged.names.has(name)
       }
@@ -65,7 +66,7 @@ fn tally_files(options: Options) -> Tallied {
   project = read(options.domains, domains.parse)
   holes = logs.merge(cores.map(options.logs, file => read(file, logs.parse)))
   Tallied {
-    domains: report.by_name(project.names, workers.tally(project, holes)),
+    domains: report.by_name(project.names, workers.tally(project, holes, DepthRange {})),
     unlogged: report.unlogged(project, holes),
   }
 }

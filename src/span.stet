@@ -20,7 +20,22 @@ pub fn Span.has_midpoint_above(self, depth: Millimetres) -> Bool {
   @from + @length() / 2 < depth
 }
 
+// The depths that are graded, which are the same in every hole. Like a span, it holds `from` but
+// not `to`. No span holds the default `to`, so by default the range takes in all the core.
+pub data DepthRange { from: Millimetres = 0, to: Millimetres = Int.max_value() }
+
+// Returns the part of the span that's in the range, or none if they share no millimetre.
+pub fn Span.part_in(self, range: DepthRange) -> Span? {
+  from = max(@from, range.from)
+  to = min(@to, range.to)
+  if from < to { Span { from, to } } else { none }
+}
+
 // The claims' terms follow.
+
+pub spec fn length_in_range(span: Span, range: DepthRange) -> Int {
+  max(min(span.to, range.to) - max(span.from, range.from), 0)
+}
 
 // Each one ends before the next starts, or just where it does.
 pub spec fn are_in_order(spans: [Span]) -> Bool {

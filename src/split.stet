@@ -1,5 +1,5 @@
 // Splits a run among the domains that it touches.
-import ./span { Span }
+import ./span { DepthRange, Span, length_in_range }
 import ./totals { Millimetres }
 
 const shortest_sound_piece = 100
@@ -24,7 +24,7 @@ pub data Run { span: Span, pieces: Pieces, unmarked_pieces: Pieces }
   },
     every piece in unmarked_pieces { span.contains(piece) }
 
-// All that one domain has of one run.
+// All that one domain has of one run, in the range of depths.
 pub data Part {
   length: Millimetres = 0,
   sound_pieces: Millimetres = 0,
@@ -34,27 +34,27 @@ pub data Part {
 // A stretch of a run that lies in no domain.
 pub data Gap { span: Span }
 
-// Returns a part for each domain that the run touches.
-pub fn Run.split(self, intervals: Intervals) -> Map<DomainId, Part> {
+// Returns a part for each domain that has some of the run in the range.
+pub fn Run.split(self, intervals: Intervals, range: DepthRange) -> Map<DomainId, Part> {
   // No core is lost or counted twice, and nor is a sound piece.
   claim if succeeds {
-    result.values().sum(part => part.length) == @span.to - @span.from
+    result.values().sum(part => part.length) == length_in_range(@span, range)
   }
 
   claim if succeeds {
-    result.values().sum(part => part.sound_pieces) == @pieces.sum(sound_length)
+    result.values().sum(part => part.sound_pieces) == sound_between(@pieces, range.from, range.to)
   }
 
   // Each domain gets just what lies in it, and has no part if that's nothing.
   claim if succeeds {
-    every domain: DomainId { has_its_share(result, domain, self, intervals) }
+    every domain: DomainId { has_its_share(result, domain, self, intervals, range) }
   }
 
   claim if succeeds {
     every _, part in result { part.length > 0 }
   }
 
-  // A run is refused if some of it is in no domain, and only then.
+  // A run is refused if some of it is in no domain, even outside the range, and only then.
   claim succeeds == is_covered(@span, intervals)
   claim if fails Gap { span: gap } {
     @span.contains(gap) and every interval in intervals { shared_length(interval.span, gap) == 0 }
@@ -64,10 +64,11 @@ pub fn Run.split(self, intervals: Intervals) -> Map<DomainId, Part> {
   first = intervals.partition_point(each => each.span.to <= @span.from)
   for at in first..intervals.size {
     invariant @span.from <= reached <= @span.to
-    invariant parts.values().sum(part => part.length) == reached - @span.from
+    invariant parts.values().sum(part => part.length)
+      == max(min(reached, range.to) - max(@span.from, range.from), 0)
     invariant parts.values().sum(part => part.sound_pieces)
-      == sound_between(@pieces, @span.from, reached)
-    invariant every domain: DomainId { has_its_share(parts, domain, self, intervals[..at]) }
+      == sound_between(@pieces, range.from, min(reached, range.to))
+    invariant every domain: DomainId { has_its_share(parts, domain, self, intervals[..at], range) }
     invariant every _, part in parts { part.length > 0 }
     invariant every done in intervals[..at] {
       done.span.to <= reached or done.span.from >= @span.to or reached == @span.to
@@ -78,7 +79,7 @@ pub fn Run.split(self, intervals: Intervals) -> Map<DomainId, Part> {
 
     interval = intervals[at]
     if interval.span.from >= @span.to {
-      proof ignores_those_below(self, intervals, at)
+      proof ignores_those_below(self, intervals, at, range)
       break
     }
 
@@ -88,10 +89,14 @@ pub fn Run.split(self, intervals: Intervals) -> Map<DomainId, Part> {
     }
 
     end = min(interval.span.to, @span.to)
-    edit part = parts.get_or_insert(interval.domain, Part {})
-    part.length += end - reached
-    part.sound_pieces += sound_pieces_in(@pieces, interval.span)
-    part.unmarked_pieces += sound_pieces_in(@unmarked_pieces, interval.span)
+    stretch = Span { from: reached, to: end }
+    if stretch.part_in(range) is some(graded) {
+      edit part = parts.get_or_insert(interval.domain, Part {})
+      part.length += graded.length()
+      part.sound_pieces += sound_pieces_in(@pieces, graded)
+      part.unmarked_pieces += sound_pieces_in(@unmarked_pieces, graded)
+    }
+
     reached = end
   }
 
@@ -118,6 +123,10 @@ fn sound_pieces_in(pieces: Pieces, interval: Span) -> Millimetres {
 
 spec fn shared_length(a: Span, b: Span) -> Int { max(min(a.to, b.to) - max(a.from, b.from), 0) }
 
+spec fn shared_in_range(a: Span, b: Span, range: DepthRange) -> Int {
+  max(min(min(a.to, b.to), range.to) - max(max(a.from, b.from), range.from), 0)
+}
+
 spec fn sound_length(piece: Span) -> Int {
   if piece.to - piece.from >= 100 { piece.to - piece.from } else { 0 }
 }
@@ -131,16 +140,21 @@ spec fn sound_between(pieces: [Span], top: Int, bottom: Int) -> Int {
   })
 }
 
+spec fn sound_in_range(pieces: [Span], interval: Span, range: DepthRange) -> Int {
+  sound_between(pieces, max(interval.from, range.from), min(interval.to, range.to))
+}
+
 spec fn has_its_share(
   parts: Map<DomainId, Part>,
   domain: DomainId,
   run: Run,
   intervals: [Interval],
+  range: DepthRange,
 ) -> Bool {
   part = parts.get(domain) else Part {}
-  part.length == length_in(domain, run.span, intervals)
-    and part.sound_pieces == sound_in(domain, run.pieces, intervals)
-    and part.unmarked_pieces == sound_in(domain, run.unmarked_pieces, intervals)
+  part.length == length_in(domain, run.span, intervals, range)
+    and part.sound_pieces == sound_in(domain, run.pieces, intervals, range)
+    and part.unmarked_pieces == sound_in(domain, run.unmarked_pieces, intervals, range)
 }
 
 spec fn is_in_a_domain(depth: Int, intervals: [Interval]) -> Bool {
@@ -151,42 +165,65 @@ pub spec fn is_covered(run: Span, intervals: [Interval]) -> Bool {
   every depth in run.from..run.to { is_in_a_domain(depth, intervals) }
 }
 
-// How much of a run lies in a domain.
-pub spec fn length_in(domain: DomainId, run: Span, intervals: [Interval]) -> Int {
-  intervals.sum(each => if each.domain == domain { shared_length(each.span, run) } else { 0 })
+// How much of a run lies both in a domain and in the range.
+pub spec fn length_in(
+  domain: DomainId,
+  run: Span,
+  intervals: [Interval],
+  range: DepthRange,
+) -> Int {
+  intervals.sum(each => if each.domain == domain {
+    shared_in_range(each.span, run, range)
+  } else {
+    0
+  })
 }
 
-// The length of the sound pieces whose midpoints lie in a domain.
-pub spec fn sound_in(domain: DomainId, pieces: [Span], intervals: [Interval]) -> Int {
+// The length of the sound pieces whose midpoints lie both in a domain and in the range.
+pub spec fn sound_in(
+  domain: DomainId,
+  pieces: [Span],
+  intervals: [Interval],
+  range: DepthRange,
+) -> Int {
   intervals.sum(each => if each.domain == domain {
-    sound_between(pieces, each.span.from, each.span.to)
+    sound_in_range(pieces, each.span, range)
   } else {
     0
   })
 }
 
 // What a domain has of several lists of pieces is what it has of them all together.
-pub proof fn shares_add_up(runs: [Run], pieces: fn(Run) -> List<Span>, intervals: [Interval]) {
+pub proof fn shares_add_up(
+  runs: [Run],
+  pieces: fn(Run) -> List<Span>,
+  intervals: [Interval],
+  range: DepthRange,
+) {
   claim every domain: DomainId {
-    runs.sum(run => sound_in(domain, pieces(run), intervals))
-      == sound_in(domain, runs.flat_map(pieces), intervals)
+    runs.sum(run => sound_in(domain, pieces(run), intervals, range))
+      == sound_in(domain, runs.flat_map(pieces), intervals, range)
   }
 
-  if runs.size > 0 { shares_add_up(runs[..runs.size - 1], pieces, intervals) }
+  if runs.size > 0 {
+    shares_add_up(runs[..runs.size - 1], pieces, intervals, range)
+  }
 }
 
 // An interval that starts below a run has none of it, and nor do those after that one.
-proof fn ignores_those_below(run: Run, intervals: Intervals, at: Int) {
+proof fn ignores_those_below(run: Run, intervals: Intervals, at: Int, range: DepthRange) {
   require 0 <= at < intervals.size, intervals[at].span.from >= run.span.to
   claim every domain: DomainId {
-    length_in(domain, run.span, intervals) == length_in(domain, run.span, intervals[..at])
-      and sound_in(domain, run.pieces, intervals) == sound_in(domain, run.pieces, intervals[..at])
-      and sound_in(domain, run.unmarked_pieces, intervals)
-        == sound_in(domain, run.unmarked_pieces, intervals[..at])
+    length_in(domain, run.span, intervals, range)
+        == length_in(domain, run.span, intervals[..at], range)
+      and sound_in(domain, run.pieces, intervals, range)
+        == sound_in(domain, run.pieces, intervals[..at], range)
+      and sound_in(domain, run.unmarked_pieces, intervals, range)
+        == sound_in(domain, run.unmarked_pieces, intervals[..at], range)
   }
 
   prove every each in intervals[at..] {
-    sound_between(run.pieces, each.span.from, each.span.to) == 0
-      and sound_between(run.unmarked_pieces, each.span.from, each.span.to) == 0
+    sound_in_range(run.pieces, each.span, range) == 0
+      and sound_in_range(run.unmarked_pieces, each.span, range) == 0
   }
 }

@@ -8,9 +8,13 @@ fn interval(domain: DomainId, from: Millimetres, to: Millimetres) -> Interval {
 }
 
 // Splits a run from 1000 to 2000, and returns each part's domain, length and sound pieces.
-fn parts_of(take pieces: List<Span>, intervals: Intervals) -> List<(Int, Int, Int)> {
+fn parts_of(
+  take pieces: List<Span>,
+  intervals: Intervals,
+  range: DepthRange = DepthRange {},
+) -> List<(Int, Int, Int)> {
   run = Run { span: span(1000, 2000), pieces, unmarked_pieces: [] }
-  run.split(intervals)
+  run.split(intervals, range)
     .map((domain, part) => (Int(domain), Int(part.length), Int(part.sound_pieces)))
 }
 
@@ -66,4 +70,26 @@ test "core in no domain is refused, wherever it is in the run" {
 test "a gap between domains is fine where there's no core" {
   expect parts_of([], [interval(granite, 0, 500), interval(fault, 1000, 2000)])
     == [(fault, 1000, 0)]
+}
+
+fn between(from: Millimetres, to: Millimetres) -> DepthRange { DepthRange { from, to } }
+
+test "a run gives just what's in the range, and nothing if it only touches it" {
+  expect parts_of([], boundary_at(1400), between(1399, 1700)) == [(granite, 1, 0), (fault, 300, 0)]
+  expect parts_of([], boundary_at(1400), between(1400, 9000)) == [(fault, 600, 0)]
+  expect parts_of([], boundary_at(1400), between(0, 1400)) == [(granite, 400, 0)]
+  expect parts_of([], boundary_at(1400), each(between(0, 1000), between(2000, 9000))) == []
+}
+
+test "a piece is in the range, whole, if its midpoint is at the start or above the end" {
+  expect parts_of([span(1350, 1450)], boundary_at(5000), between(1400, 1401)) == [(granite, 1, 100)]
+  expect parts_of([span(1350, 1450)], boundary_at(5000), between(1399, 1400)) == [(granite, 1, 0)]
+  expect parts_of([span(1349, 1450)], boundary_at(5000), between(1400, 1401)) == [(granite, 1, 0)]
+  expect parts_of([span(1349, 1450)], boundary_at(5000), between(1399, 1400)) == [(granite, 1, 101)]
+}
+
+test "core in no domain is refused outside the range too" {
+  intervals: Intervals = [interval(granite, 0, 1400), interval(fault, 1401, 9000)]
+  range = each(between(0, 10), between(0, 1400), between(1401, 9000), between(5000, 9000))
+  expect parts_of([], intervals, range) fails Gap { span: Span { from: 1400, to: 1401 } }
 }

@@ -5,19 +5,19 @@ import ./ledger { Column, Ledger, gain, length_gained }
 import ./logs { Hole }
 import ./marks { LoggedRun, joined, pieces_in, without_marks }
 import ./sheet { Mistake, Name }
-import ./span { Span, are_apart }
+import ./span { DepthRange, Span, are_apart, length_in_range }
 import ./split { DomainId, Interval, Intervals, Run, is_covered, length_in, sound_in }
 import ./totals { Totals }
 
-// Returns the totals for each of `domains.names`. Each worker has a core, and takes the next hole
-// as soon as it's free.
-pub fn tally(domains: Domains, holes: [Hole]) -> List<Totals> {
-  // The domains' lengths add up to all the core that was logged.
+// Returns the totals in the range for each of `domains.names`. Each worker has a core, and takes
+// the next hole as soon as it's free.
+pub fn tally(domains: Domains, holes: [Hole], range: DepthRange) -> List<Totals> {
+  // The domains' lengths add up to all the core that was logged in the range.
   claim if succeeds {
-    result.sum(totals => totals.length) == holes.sum(cored_length)
+    result.sum(totals => totals.length) == holes.sum(hole => cored_length(hole, range))
   }
 
-  // Nothing is graded unless every hole is free of contradictions.
+  // Nothing is graded unless every hole is free of contradictions, at any depth.
   claim if succeeds {
     every hole in holes { is_consistent(hole, domains) }
   }
@@ -26,49 +26,53 @@ pub fn tally(domains: Domains, holes: [Hole]) -> List<Totals> {
   claim if fails { process_all failed _ }
 
   // The result is the ledger's, which has an entry for each domain and is read after the last hole.
+  claim before process_all(_, _, given) { given == range }
   claim before ledger.new(count) { count == domains.names.size }
   claim before ledger.snapshot(_) { process_all returned _ }
   claim if succeeds { ledger.snapshot(domains.names.size) returned result }
 
   tallied = with Ledger = ledger.new(domains.names.size) {
-    process_all(domains, holes)
+    process_all(domains, holes, range)
     ledger.snapshot(domains.names.size)
   }
 
   // No proof covers the ledger's locks, so this stops a lost update from becoming a wrong grade.
-  if not has_all_core(tallied, holes) {
+  if not has_all_core(tallied, holes, range) {
     panic("the domains' lengths don't add up to the core that was logged")
   }
 
   tallied
 }
 
-fn has_all_core(tallied: [Totals], holes: [Hole]) -> Bool {
-  claim result == (tallied.sum(totals => totals.length) == holes.sum(cored_length))
+fn has_all_core(tallied: [Totals], holes: [Hole], range: DepthRange) -> Bool {
+  claim result
+    == (tallied.sum(totals => totals.length) == holes.sum(hole => cored_length(hole, range)))
 
   // Each domain's length fits in an Int, but their sum may not.
-  tallied.sum(totals => i128(totals.length))
-    == holes.sum(hole => hole.pieces_by_run.keys().sum(run => i128(run.length())))
+  tallied.sum(totals => i128(totals.length)) == holes.sum(
+    hole => hole.pieces_by_run.keys().sum(run => i128(run.part_in(range)?.length() else 0))
+  )
 }
 
-fn process_all(domains: Domains, holes: [Hole]) {
+fn process_all(domains: Domains, holes: [Hole], range: DepthRange) {
   // Each hole is processed exactly once.
   claim if succeeds { process.calls.size == holes.size }
   claim if succeeds {
-    every each in holes { process(hole: each) returned _ }
+    every each in holes { process(hole: each, range: range) returned _ }
   }
 
   claim never uses Ledger except [ledger.record]
 
-  _ = cores.map(holes, hole => process(domains, hole))
+  _ = cores.map(holes, hole => process(domains, hole, range))
 }
 
-fn process(domains: Domains, hole: Hole) {
-  // The domains gain all of the hole's core between them, and each gains just its own share.
-  claim if succeeds { length_gained() == cored_length(hole) }
+fn process(domains: Domains, hole: Hole, range: DepthRange) {
+  // The domains gain all of the hole's core in the range, and each gains just its own share.
+  claim if succeeds { length_gained() == cored_length(hole, range) }
   claim if succeeds {
     hole.runs() returns logged and every domain: DomainId, column: Column {
-      gain(domain, column) == owed_by_hole(domain, column, logged, intervals_of(hole, domains))
+      gain(domain, column)
+        == owed_by_hole(domain, column, logged, intervals_of(hole, domains), range)
     }
   }
 
@@ -86,22 +90,23 @@ fn process(domains: Domains, hole: Hole) {
   for done, run in runs {
     invariant every each in runs[..done] { is_covered(each.span, intervals) }
     invariant length_gained()
-      == runs[..done].map(each => each.span).sum(span => span.to - span.from)
+      == runs[..done].map(each => each.span).sum(span => length_in_range(span, range))
     invariant every domain: DomainId, column: Column {
-      gain(domain, column) == runs[..done].sum(each => owed_by_run(domain, column, each, intervals))
+      gain(domain, column)
+        == runs[..done].sum(each => owed_by_run(domain, column, each, intervals, range))
     }
 
-    process_run(hole.name, run, intervals)
+    process_run(hole.name, run, intervals, range)
   }
 
-  proof runs_add_up(logged_runs, runs, intervals)
+  proof runs_add_up(logged_runs, runs, intervals, range)
 }
 
-fn process_run(hole: Name, run: Run, intervals: Intervals) {
-  claim if succeeds { length_gained() == run.span.to - run.span.from }
+fn process_run(hole: Name, run: Run, intervals: Intervals, range: DepthRange) {
+  claim if succeeds { length_gained() == length_in_range(run.span, range) }
   claim if succeeds {
     every domain: DomainId, column: Column {
-      gain(domain, column) == owed_by_run(domain, column, run, intervals)
+      gain(domain, column) == owed_by_run(domain, column, run, intervals, range)
     }
   }
 
@@ -113,7 +118,7 @@ fn process_run(hole: Name, run: Run, intervals: Intervals) {
   // All of a run's parts go to the ledger together, since only one call of it is a single step.
   claim ledger.record.calls.size <= 1
 
-  parts = run.split(intervals) catch gap {
+  parts = run.split(intervals, range) catch gap {
     fail Mistake { message: "hole {hole}: {gap.span} of run {run.span} is in no domain" }
   }
 
@@ -124,7 +129,9 @@ fn process_run(hole: Name, run: Run, intervals: Intervals) {
 
 // The claims' terms follow.
 
-spec fn cored_length(hole: Hole) -> Int { hole.pieces_by_run.keys().sum(run => run.to - run.from) }
+spec fn cored_length(hole: Hole, range: DepthRange) -> Int {
+  hole.pieces_by_run.keys().sum(run => length_in_range(run, range))
+}
 
 spec fn intervals_of(hole: Hole, domains: Domains) -> [Interval] {
   domains.by_hole.get(hole.name) else []
@@ -139,13 +146,19 @@ spec fn is_consistent(hole: Hole, domains: Domains) -> Bool {
 }
 
 // What a run should add to one of a domain's totals.
-spec fn owed_by_run(domain: DomainId, column: Column, run: Run, intervals: [Interval]) -> Int {
-  length = length_in(domain, run.span, intervals)
+spec fn owed_by_run(
+  domain: DomainId,
+  column: Column,
+  run: Run,
+  intervals: [Interval],
+  range: DepthRange,
+) -> Int {
+  length = length_in(domain, run.span, intervals, range)
   match column {
-    :sound_pieces => sound_in(domain, run.pieces, intervals)
+    :sound_pieces => sound_in(domain, run.pieces, intervals, range)
     :length => length
     :runs => if length > 0 { 1 } else { 0 }
-    :unmarked_pieces => sound_in(domain, run.unmarked_pieces, intervals)
+    :unmarked_pieces => sound_in(domain, run.unmarked_pieces, intervals, range)
   }
 }
 
@@ -154,25 +167,26 @@ spec fn owed_by_hole(
   column: Column,
   runs: [LoggedRun],
   intervals: [Interval],
+  range: DepthRange,
 ) -> Int {
   match column {
-    :sound_pieces => sound_in(domain, joined(pieces_in(runs)), intervals)
-    :length => runs.sum(run => length_in(domain, run.span, intervals))
-    :runs => runs.count(run => length_in(domain, run.span, intervals) > 0)
-    :unmarked_pieces => sound_in(domain, joined(without_marks(pieces_in(runs))), intervals)
+    :sound_pieces => sound_in(domain, joined(pieces_in(runs)), intervals, range)
+    :length => runs.sum(run => length_in(domain, run.span, intervals, range))
+    :runs => runs.count(run => length_in(domain, run.span, intervals, range) > 0)
+    :unmarked_pieces => sound_in(domain, joined(without_marks(pieces_in(runs))), intervals, range)
   }
 }
 
-proof fn runs_add_up(logged: [LoggedRun], runs: [Run], intervals: [Interval]) {
+proof fn runs_add_up(logged: [LoggedRun], runs: [Run], intervals: [Interval], range: DepthRange) {
   require runs.map(run => run.span) == logged.map(run => run.span)
   require runs.flat_map(run => run.pieces) == joined(pieces_in(logged))
   require runs.flat_map(run => run.unmarked_pieces) == joined(without_marks(pieces_in(logged)))
   claim every domain: DomainId, column: Column {
-    runs.sum(run => owed_by_run(domain, column, run, intervals))
-      == owed_by_hole(domain, column, logged, intervals)
+    runs.sum(run => owed_by_run(domain, column, run, intervals, range))
+      == owed_by_hole(domain, column, logged, intervals, range)
   } by {
     cases column
-    split.shares_add_up(runs, run => run.pieces, intervals)
-    split.shares_add_up(runs, run => run.unmarked_pieces, intervals)
+    split.shares_add_up(runs, run => run.pieces, intervals, range)
+    split.shares_add_up(runs, run => run.unmarked_pieces, intervals, range)
   }
 }

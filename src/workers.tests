@@ -1,8 +1,13 @@
 // Returns each domain's sound length, total length and run count.
-fn tally_rows(intervals: Str, pieces: Str) -> List<(Int, Int, Int)> {
+fn tally_rows(
+  intervals: Str,
+  pieces: Str,
+  range: DepthRange = DepthRange {},
+) -> List<(Int, Int, Int)> {
   all_totals = tally(
     domains.parse("hole,from_mm,to_mm,domain\n{intervals}"),
     logs.parse("hole,run_from_mm,run_to_mm,piece_from_mm,piece_to_mm\n{pieces}"),
+    range,
   )
 
   all_totals.map(totals => (Int(totals.sound()), Int(totals.length), Int(totals.runs)))
@@ -13,6 +18,8 @@ test "the totals are the same however the workers take turns" {
   pieces = "A,0,1000,0,300\nA,0,1000,350,550\nA,1000,2000,,\nB,0,1000,800,950\nC,0,1000,0,100"
   simulate(only: [], () => {
     expect tally_rows(intervals, pieces) == [(550, 1700, 3), (200, 2300, 3)]
+    expect tally_rows(intervals, pieces, DepthRange { from: 100, to: 800 })
+      == [(300, 1100, 3), (200, 1000, 2)]
   })
 }
 
@@ -41,6 +48,12 @@ test "lengths that are too large to add up are refused" {
   }
 }
 
+test "lengths outside the range aren't added up, so they can't be too large" {
+  deepest = Int.max_value()
+  expect tally_rows("A,0,{deepest},x\nB,0,1,x", "A,0,{deepest},,\nB,0,1,,", DepthRange { from: 1 })
+    == [(0, deepest - 1, 1)]
+}
+
 test "all the core together may be longer than one domain can be" {
   deepest = Int.max_value()
   expect tally_rows("A,0,{deepest},x\nB,0,{deepest},y", "A,0,{deepest},,\nB,0,{deepest},,")
@@ -50,6 +63,8 @@ test "all the core together may be longer than one domain can be" {
 test "the final check notices a millimetre too few or too many" {
   holes = logs.parse("hole,run_from_mm,run_to_mm,piece_from_mm,piece_to_mm\nA,5,30,,\nB,0,10,,")
   length = each(14, 15, 16)
-  expect has_all_core([Totals.of_run(20, 0, 0), Totals.of_run(length, 0, 0)], holes)
+  expect has_all_core([Totals.of_run(20, 0, 0), Totals.of_run(length, 0, 0)], holes, DepthRange {})
+    == (length == 15)
+  expect has_all_core([Totals.of_run(length, 0, 0)], holes, DepthRange { from: 8, to: 21 })
     == (length == 15)
 }
