@@ -1,4 +1,5 @@
-// rqd [--workers N] [--unmarked] DOMAINS LOG...
+// rqd [--workers N] [--unmarked] [--from MM] [--to MM] DOMAINS LOG...
+import big
 import cli
 import cores
 import io
@@ -8,6 +9,7 @@ import ./logs
 import ./report
 import ./sheet { Mistake }
 import ./span { DepthRange }
+import ./totals { Millimetres }
 import ./workers
 
 // Prints each geological domain's length-weighted RQD, total length and run count, as CSV.
@@ -18,14 +20,32 @@ data Options {
   logs: Logs,
   workers: WorkerCount?,  // use at most N workers, instead of one for each core
   unmarked: Bool,         // add the grade that each domain would get without the logs' marks
+  from: big.Nat?,         // grade only the core from this depth down, in whole millimetres
+  to: big.Nat?,           // grade only the core above this depth, in whole millimetres
 }
+  where to is not some(end) or end.compare(from else big.Nat.zero()) > 0,
+    "--to must be deeper than the range's start"
 
 type Logs = List<cli.File> where it.size > 0
 type WorkerCount = Int where it >= 1
 
 Options is cli.Cli {
-  domains as "DOMAINS", logs as "LOG", workers as "-w --workers N"
+  domains as "DOMAINS",
+  logs as "LOG",
+  workers as "-w --workers N",
+  from as "--from MM",
+  to as "--to MM"
 }
+
+fn Options.range(self) -> DepthRange {
+  var range = DepthRange {}
+  if @from is some(mm) { range.from = as_depth(mm) }
+  if @to is some(mm) { range.to = as_depth(mm) }
+  range
+}
+
+// No core lies below the deepest depth that a file can give, so any deeper one means the same.
+fn as_depth(mm: big.Nat) -> Millimetres { mm.to_integer().to_int() else Int.max_value() }
 
 // Reads a file, and puts its name on any mistake in it.
 fn read<T: Owned>(file: cli.File, parse: fn(Str) -> T fails Mistake) -> T {
@@ -51,6 +71,7 @@ fn tally_files(options: Options) -> Tallied {
     last logs.merge returned merged and identical(merged, given)
   }
 
+  claim before workers.tally(_, _, given) { given == options.range() }
   claim before report.by_name(_, given) { last workers.tally returned totals and totals == given }
 
   // Each hole in the domains file is either tallied or said to have no log, and never both.
@@ -66,7 +87,7 @@ fn tally_files(options: Options) -> Tallied {
   project = read(options.domains, domains.parse)
   holes = logs.merge(cores.map(options.logs, file => read(file, logs.parse)))
   Tallied {
-    domains: report.by_name(project.names, workers.tally(project, holes, DepthRange {})),
+    domains: report.by_name(project.names, workers.tally(project, holes, options.range())),
     unlogged: report.unlogged(project, holes),
   }
 }

@@ -230,6 +230,157 @@ test "a mark's heading with capitals is refused" with scenarios {
   })
 }
 
+test "either end of a range may be given alone" with scenarios {
+  with_example(() => {
+    expect run_command("--from 750 domains pieces") == CommandResult {
+      stdout: grades_header + "fault,20.0,200,1000,1\ngranite,91.0,1820,2000,3\n",
+    }
+
+    expect run_command("--to 750 domains pieces")
+      == CommandResult { stdout: grades_header + "fault,0.0,0,600,2\ngranite,77.8,700,900,2\n" }
+  })
+}
+
+test "a midpoint exactly at --from is inside the range, and one at --to is outside" with scenarios {
+  with_example(() => {
+    write_file("domains", domains_header + "A,0,3000,granite\nB,0,3000,shale\n")
+    write_file(
+      "pieces",
+      log_header + """
+        A,0,3000,0,900
+        A,0,3000,940,1060
+        A,0,3000,1200,1500
+        A,0,3000,1900,2100
+        B,0,3000,949,1050
+        B,0,3000,1300,1399
+        B,0,3000,1949,2050
+        B,0,3000,2050,3000
+        """,
+    )
+    expect run_command("--from 1000 --to 2000 domains pieces") == CommandResult {
+      stdout: grades_header + "granite,42.0,420,1000,1\nshale,10.1,101,1000,1\n",
+    }
+  })
+}
+
+test "a run that only touches the range isn't counted, and every domain has a row" with scenarios {
+  with_example(() => {
+    intervals = "A,0,1500,cover\nA,1500,3000,granite\nA,3000,4500,shale\nB,0,4500,granite\n"
+    write_file("domains", domains_header + intervals)
+    write_file(
+      "pieces",
+      log_header + """
+        A,0,1500,100,400
+        A,1500,3000,1500,2400
+        A,3000,4500,3000,4000
+        B,0,1500,0,1500
+        B,1500,3000,,
+        B,3000,4500,3000,4500
+        """,
+    )
+    expect run_command("--from 1500 --to 3000 domains pieces") == CommandResult {
+      stdout: grades_header + "cover,,0,0,0\ngranite,30.0,900,3000,2\nshale,,0,0,0\n",
+    }
+  })
+}
+
+test "the unmarked grade describes the same range" with scenarios {
+  with_example(() => {
+    write_file(
+      "domains",
+      domains_header + "A,0,2500,granite\nA,2500,3000,shale\nB,0,3000,granite\n",
+    )
+    write_file(
+      "pieces",
+      marked_header + """
+        A,0,1500,0,800,,
+        A,0,1500,1440,1500,,mechanical
+        A,1500,3000,1500,1590,,
+        A,1500,3000,1600,2200,,
+        A,1500,3000,2500,2800,no,
+        A,1500,3000,2800,2900,,
+        """,
+    )
+    expect run_command("--workers 2 --unmarked --from 1000 domains pieces") == CommandResult {
+      stdout: unmarked_header + "granite,50.0,750,1500,2,40.0\nshale,20.0,100,500,1,80.0\n",
+      stderr: "rqd: no log for 1 of 2 holes: B\n",
+    }
+  })
+}
+
+test "a join crosses the end of a range, even from a run that's outside it" with scenarios {
+  with_example(() => {
+    write_file("domains", domains_header + "A,0,2000,granite\n")
+    write_file("pieces", marked_header + "A,0,1000,960,1000,,mechanical\nA,1000,2000,1000,1080,,\n")
+    expect run_command("--from 1000 domains pieces")
+      == CommandResult { stdout: grades_header + "granite,12.0,120,1000,1\n" }
+    expect run_command("--to 1000 domains pieces")
+      == CommandResult { stdout: grades_header + "granite,0.0,0,1000,1\n" }
+  })
+}
+
+test "a range that's shorter than a piece in it is 100% sound, with a note" with scenarios {
+  with_example(() => {
+    expect run_command("--from 300 --to 400 domains pieces") == CommandResult {
+      stdout: grades_header + "fault,0.0,0,100,1\ngranite,100.0,100,100,1\n",
+      stderr: "rqd: granite: left out 600 mm of sound pieces, so that its grade isn't over 100%\n",
+    }
+  })
+}
+
+// It's too large for 128 bits.
+const huge = "1" + "0".repeat(40)
+
+test "a range that takes in all the core changes nothing" with scenarios {
+  with_example(() => {
+    range = each("--from 0 --to 3000", "--from 0", "--to {Int.max_value()}", "--to {huge}")
+    expect run_command("{range} domains pieces") == CommandResult {
+      stdout: grades_header + "fault,12.5,200,1600,3\ngranite,86.9,2520,2900,3\n",
+    }
+  })
+}
+
+test "a range below all the core isn't a mistake, however deep" with scenarios {
+  with_example(() => {
+    range = each("3000", "{Int.max_value()}", "{i128(Int.max_value()) + 1}", "{huge} --to {huge}0")
+    expect run_command("--from {range} domains pieces")
+      == CommandResult { stdout: grades_header + "fault,,0,0,0\ngranite,,0,0,0\n" }
+  })
+}
+
+test "a mistake outside the range is still refused" with scenarios {
+  with_example(() => {
+    expect run_command("--from 2000 domains pieces pieces")
+      == refusal(1, "hole DH1: pieces 0-700 and 0-700 overlap")
+    write_file("more", log_header + "DH2,1500,1600,,\n")
+    expect run_command("--to 1000 domains pieces more")
+      == refusal(1, "hole DH2: 1500-1600 of run 1500-1600 is in no domain")
+  })
+}
+
+test "a depth that isn't a whole number, 0 or more, is a wrong command line" with scenarios {
+  with_example(() => {
+    option = each("--from", "--to")
+    expect run_command("{option} {each("1.5", "500.0", "-1", "+5", "1e3", "2m")} domains pieces")
+      == refusal(2, "{option} must be a whole number, 0 or more (see --help)")
+  })
+}
+
+test "a range has to end below its start" with scenarios {
+  with_example(() => {
+    range =
+      each("--from 2000 --to 2000", "--to 1999 --from 2000", "--to 0", "--from {huge}0 --to {huge}")
+    expect run_command("{range} domains pieces")
+      == refusal(2, "--to must be deeper than the range's start (see --help)")
+  })
+}
+
+test "the help lists both ends of the range" with scenarios {
+  with_example(() => {
+    expect run_command("--help").stdout.contains(each("--from MM", "--to MM"))
+  })
+}
+
 test "a log that's left off the command line is pointed out" with scenarios {
   with_example(() => {
     write_file("domains", domains_header + "A,0,1000,granite\nB,0,1000,granite\n")
