@@ -4,7 +4,8 @@ import cores
 import server/scenarios { CommandResult, run_command }
 import ./main
 import ./projects {
-  Cut, IntervalRow, LogRow, Marks, Project, Range, Rock, Rows, Shift, Slip, SlipKind,
+  Cut, Depths, IntervalRow, Landmark, LogRow, Marks, Project, Range, Rock, Rows, Shift, Slip,
+  SlipKind,
 }
 
 // Returns each run once, with its hole.
@@ -45,14 +46,21 @@ fn rock_at(rows: Rows, hole: Int, halves: i128) -> Rock? {
   )?.rock
 }
 
+// This takes half millimetres too.
+fn is_in_range(halves: i128, depths: Depths) -> Bool {
+  if depths.to is some(to) and halves >= 2 * i128(to) { return false }
+  halves >= 2 * i128(depths.from else 0)
+}
+
 data Sums { sound_pieces: Int = 0, total: Int = 0, runs: Int = 0 }
 
-fn sums_for(rows: Rows, rock: Rock) -> Sums {
+fn sums_for(rows: Rows, rock: Rock, depths: Depths) -> Sums {
   var sums = Sums {}
   for (hole, run) in runs_of(rows) {
     var total = 0
     for depth in run.from..run.to {
-      if rock_at(rows, hole, 2 * i128(depth)) == rock { total += 1 }
+      halves = 2 * i128(depth)
+      if is_in_range(halves, depths) and rock_at(rows, hole, halves) == rock { total += 1 }
     }
 
     sums.total += total
@@ -60,7 +68,9 @@ fn sums_for(rows: Rows, rock: Rock) -> Sums {
   }
 
   for (hole, piece) in sound_pieces(rows) {
-    if piece.to - piece.from >= 100 and rock_at(rows, hole, i128(piece.from) + piece.to) == rock {
+    midpoint = i128(piece.from) + piece.to
+    if not is_in_range(midpoint, depths) { continue }
+    if piece.to - piece.from >= 100 and rock_at(rows, hole, midpoint) == rock {
       sums.sound_pieces += piece.to - piece.from
     }
   }
@@ -78,15 +88,19 @@ fn without_marks(rows: Rows) -> Rows {
   Rows { ..rows, logged: rows.logged.map(row => LogRow { ..row, marks: Marks {} }) }
 }
 
-fn graded(rows: Rows, has_unmarked: Bool = false) -> CommandResult {
+fn graded(rows: Rows, depths: Depths, has_unmarked: Bool = false) -> CommandResult {
   var stdout = "domain,rqd_percent,sound_mm,total_mm,runs", stderr = ""
   stdout.add(if has_unmarked { ",unmarked_percent\n" } else { "\n" })
   for rock in Rock.all {
     if not rows.intervals.any(row => row.rock == rock) { continue }
-    sums = sums_for(rows, rock)
+    sums = sums_for(rows, rock, depths)
     sound = min(sums.sound_pieces, sums.total)
     stdout.add("{rock.name},{sums.grade()},{sound},{sums.total},{sums.runs}")
-    stdout.add(if has_unmarked { ",{sums_for(without_marks(rows), rock).grade()}\n" } else { "\n" })
+    if has_unmarked {
+      stdout.add(",{sums_for(without_marks(rows), rock, depths).grade()}")
+    }
+
+    stdout.add("\n")
     if sums.sound_pieces > sound {
       stderr.add("rqd: {rock.name}: left out {sums.sound_pieces - sound} mm of sound pieces, ")
       stderr.add("so that its grade isn't over 100%\n")
@@ -189,12 +203,12 @@ fn mistakes(rows: Rows) -> List<Text> {
 
 // With any number of workers, the command has to report one of the mistakes and print no grades, or
 // else, if there are no mistakes, print the model's grades.
-fn expect_same_as_model(rows: Rows) {
+fn expect_same_as_model(rows: Rows, depths: Depths = Depths {}) {
   refusals =
     mistakes(rows).map(mistake => CommandResult { exit_code: 1, stderr: "rqd: {mistake}\n" })
-  allowed = if refusals.is_empty() { [graded(rows)] } else { refusals }
+  allowed = if refusals.is_empty() { [graded(rows, depths)] } else { refusals }
   allowed_with_option = if refusals.is_empty() {
-    [graded(rows, has_unmarked: true)]
+    [graded(rows, depths, has_unmarked: true)]
   } else {
     refusals
   }
@@ -205,9 +219,11 @@ fn expect_same_as_model(rows: Rows) {
   scenarios.run(main.main, autostart: false, files: on_disk, () => {
     // A limit on cores outlasts the command in a scene, and can only fall, so the most come first.
     for workers in [4, 2, 1] {
-      outcome = run_command("-w {workers} domains a b")
+      outcome = run_command("-w {workers} {depths.options()}domains a b")
       expect allowed.has(outcome)
-      expect allowed_with_option.has(run_command("--unmarked -w {workers} domains a b"))
+      expect allowed_with_option.has(
+        run_command("--unmarked -w {workers} {depths.options()}domains a b")
+      )
       expect cores.count() == workers
     }
   })
@@ -224,9 +240,9 @@ type Cuts = List<Cut> where 1 <= it.size <= 12
 test "cutting pieces at mechanical breaks changes no grade" (project: Project, cuts: Cuts)
     with scenarios {
   var rows = projects.rows_of(project)
-  uncut = graded(rows)
+  uncut = graded(rows, Depths {})
   for cut in cuts { rows.cut(cut) }
-  expect graded(rows) == uncut
+  expect graded(rows, Depths {}) == uncut
   expect_same_as_model(rows)
 }
 
@@ -239,6 +255,28 @@ test "a project with slips is refused just if it contradicts itself" (
   var rows = projects.rows_of(project)
   for slip in slips { rows.make(slip) }
   expect_same_as_model(rows)
+}
+
+test "any range matches the model, and cuts change no grade in it" (
+  project: Project,
+  cuts: Cuts,
+  start: Landmark?,
+  end: Landmark?,
+) with scenarios {
+  var rows = projects.rows_of(project)
+  depths = rows.depths_between(start, end)
+  uncut = graded(rows, depths)
+  for cut in cuts { rows.cut(cut) }
+  expect graded(rows, depths) == uncut
+  expect_same_as_model(rows, depths)
+}
+
+test "a range hides no slip" (project: Project, slips: Slips, start: Landmark, end: Landmark?)
+    with scenarios {
+  var rows = projects.rows_of(project)
+  depths = rows.depths_between(start, end)
+  for slip in slips { rows.make(slip) }
+  expect_same_as_model(rows, depths)
 }
 
 fn mm(from: Int, to: Int) -> Range { Range { from, to } }
@@ -266,4 +304,10 @@ test "every single slip in a small project is judged as the model judges it" wit
   expect mistakes(rows) == []
   rows.make(Slip { kind: each(SlipKind.all), row: u8(each(0..4)), shift: each(Shift.all) })
   expect_same_as_model(rows)
+}
+
+test "ranges that end on or beside each depth of a small project match the model" with scenarios {
+  depth = each(50, 100, 150, 200, 300, 350, 400, 500, 700) + each(-1, 0, 1)
+  depths = each(Depths { from: depth }, Depths { to: depth }, Depths { from: depth, to: depth + 1 })
+  expect_same_as_model(small_project(), depths)
 }

@@ -131,6 +131,41 @@ fn log_file(rows: [LogRow]) -> Text {
   log + "\n"
 }
 
+// What the command line gives as --from and --to.
+pub data Depths { from: Int? = none, to: Int? = none }
+
+// A depth at, or next to, an end or the middle of one of the intervals, runs or pieces.
+pub data Landmark { row: u16, place: Place, nudge: Nudge }
+type Place = top | middle | bottom
+
+pub fn Rows.depth_of(self, landmark: Landmark) -> Int {
+  ranges = @logged.filter_map(row => row.piece)
+    + @logged.map(row => row.run)
+    + @intervals.map(row => row.range)
+  if ranges.is_empty() { return 0 }
+  Range { from, to } = ranges[landmark.row % ranges.size]
+  depth = match landmark.place {
+    :top => from
+    :middle => from + (to - from) / 2
+    :bottom => to
+  }
+
+  max(depth + landmark.nudge, 0)
+}
+
+// Returns a range that the command accepts. Of two ends, the deeper one is `to`.
+pub fn Rows.depths_between(self, start: Landmark?, end: Landmark?) -> Depths {
+  from = start.map(landmark => @depth_of(landmark))
+  to = end.map(landmark => @depth_of(landmark)) else return Depths { from }
+  top = from else 0
+  if to < top { return Depths { from: to, to: top } }
+  Depths { from, to: max(to, top + 1) }
+}
+
+pub fn Depths.options(self) -> Text {
+  (@from.map(mm => "--from {mm} ") else "") + (@to.map(mm => "--to {mm} ") else "")
+}
+
 // A mechanical break in one of the pieces.
 pub data Cut { row: u8, depth: u16 }
 

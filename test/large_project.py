@@ -7,8 +7,16 @@ HOLES = int(sys.argv[1]) if len(sys.argv) > 1 else 500
 HOLE_MM = 300_000
 ROCKS = ["basalt", "fault", "granite", "schist", "tuff"]
 
+# The options for each range, and its ends. The first is the whole hole, and the rest divide it.
+RANGES = {
+    "": (0, HOLE_MM),
+    "--to 40000": (0, 40_000),
+    "--from 40000 --to 123457": (40_000, 123_457),
+    "--from 123457": (123_457, HOLE_MM),
+}
+
 rng = random.Random(1)
-sums = {rock: {"sound": 0, "total": 0, "runs": 0} for rock in ROCKS}
+sums = {ends: {rock: {"sound": 0, "total": 0, "runs": 0} for rock in ROCKS} for ends in RANGES.values()}
 
 
 def cuts(top, bottom, shortest, longest):
@@ -29,14 +37,19 @@ def write_hole(hole, domains, log):
             log.write(f"{hole},{top},{bottom},{a},{b}\n")
             if b - a >= 100:
                 _, _, rock = intervals[bisect.bisect_right(tops, (a + b) / 2) - 1]
-                sums[rock]["sound"] += b - a
-        total = {}
-        for a, b, rock in intervals:
-            if a < bottom and top < b:
-                total[rock] = total.get(rock, 0) + min(b, bottom) - max(a, top)
-        for rock, length in total.items():
-            sums[rock]["total"] += length
-            sums[rock]["runs"] += 1
+                for (start, end), by_rock in sums.items():
+                    if start <= (a + b) / 2 < end:
+                        by_rock[rock]["sound"] += b - a
+        crossed = [(a, b, rock) for a, b, rock in intervals if a < bottom and top < b]
+        for (start, end), by_rock in sums.items():
+            total = {}
+            for a, b, rock in crossed:
+                length = min(b, bottom, end) - max(a, top, start)
+                if length > 0:
+                    total[rock] = total.get(rock, 0) + length
+            for rock, length in total.items():
+                by_rock[rock]["total"] += length
+                by_rock[rock]["runs"] += 1
 
 
 logs = [f"DH{number}.csv" for number in range(HOLES)]
@@ -47,19 +60,20 @@ with open("domains.csv", "w") as domains:
             log.write("hole,run_from_mm,run_to_mm,piece_from_mm,piece_to_mm\n")
             write_hole(name[:-4], domains, log)
 
-assert sum(each["total"] for each in sums.values()) == HOLES * HOLE_MM
-expected = "domain,rqd_percent,sound_mm,total_mm,runs\n"
-for rock, each in sums.items():
-    tenths = (2000 * each["sound"] + each["total"]) // (2 * each["total"])
-    expected += f"{rock},{tenths // 10}.{tenths % 10},{each['sound']},{each['total']},{each['runs']}\n"
+for options, (start, end) in RANGES.items():
+    assert sum(each["total"] for each in sums[start, end].values()) == HOLES * (end - start)
+    expected = "domain,rqd_percent,sound_mm,total_mm,runs\n"
+    for rock, each in sums[start, end].items():
+        tenths = (2000 * each["sound"] + each["total"]) // (2 * each["total"])
+        expected += f"{rock},{tenths // 10}.{tenths % 10},{each['sound']},{each['total']},{each['runs']}\n"
 
-for workers in [1, 2, 3, 8]:
-    started = time.monotonic()
-    result = subprocess.run(
-        [os.environ["PROGRAM"], "--workers", str(workers), "domains.csv", *logs],
-        env={**os.environ, "STET_CORES": "8"},  # Even a small machine then runs several threads.
-        capture_output=True,
-        text=True,
-    )
-    print(f"{workers} workers: {time.monotonic() - started:.2f} s")
-    assert (result.returncode, result.stdout) == (0, expected), (workers, result.stdout, result.stderr)
+    for workers in [1, 2, 3, 8]:
+        started = time.monotonic()
+        result = subprocess.run(
+            [os.environ["PROGRAM"], "--workers", str(workers), *options.split(), "domains.csv", *logs],
+            env={**os.environ, "STET_CORES": "8"},  # Even a small machine then runs several threads.
+            capture_output=True,
+            text=True,
+        )
+        print(f"{workers} workers {options}: {time.monotonic() - started:.2f} s")
+        assert (result.returncode, result.stdout) == (0, expected), (options, workers, result)
