@@ -90,6 +90,7 @@ pub fn Run.split(self, intervals: Intervals, range: DepthRange) -> Map<DomainId,
 
     end = min(interval.span.to, @span.to)
     stretch = Span { from: reached, to: end }
+    proof only_the_overlap_counts(self, interval.span, stretch, range)
     if stretch.part_in(range) is some(graded) {
       edit part = parts.get_or_insert(interval.domain, Part {})
       part.length += graded.length()
@@ -207,6 +208,20 @@ pub proof fn shares_add_up(
 
   if runs.size > 0 {
     shares_add_up(runs[..runs.size - 1], pieces, intervals, range)
+  }
+}
+
+// An interval's share of a run is all in the stretch that they have in common.
+proof fn only_the_overlap_counts(run: Run, interval: Span, stretch: Span, range: DepthRange) {
+  require stretch.from == max(interval.from, run.span.from),
+    stretch.to == min(interval.to, run.span.to)
+  claim shared_in_range(interval, run.span, range) == length_in_range(stretch, range)
+  claim sound_in_range(run.pieces, interval, range) == sound_in_range(run.pieces, stretch, range)
+  claim sound_in_range(run.unmarked_pieces, interval, range)
+    == sound_in_range(run.unmarked_pieces, stretch, range)
+  claim if length_in_range(stretch, range) == 0 {
+    sound_in_range(run.pieces, interval, range) == 0
+      and sound_in_range(run.unmarked_pieces, interval, range) == 0
   }
 }
 
