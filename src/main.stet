@@ -38,6 +38,13 @@ Options is cli.Cli {
 }
 
 fn Options.range(self) -> DepthRange {
+  // Any millimetre that a file can describe is in the range just if the command line asks for it.
+  claim every depth in 0..Int.max_value() {
+    (result.from <= depth < result.to)
+      == ((@from is not some(start) or start.value() <= depth)
+        and (@to is not some(end) or depth < end.value()))
+  }
+
   var range = DepthRange {}
   if @from is some(mm) { range.from = as_depth(mm) }
   if @to is some(mm) { range.to = as_depth(mm) }

@@ -149,6 +149,19 @@ pub proof fn only_sound_core_is_graded(runs: [LoggedRun], depth: Int) {
   one_piece_holds_a_depth(pieces_in(runs), depth)
 }
 
+// No joined piece reaches above or below all of its hole's runs, with the marks or without them.
+pub proof fn joined_stay_between(runs: [LoggedRun], top: Int, bottom: Int) {
+  require every run in runs { top <= run.span.from and run.span.to <= bottom }
+  claim every span in joined(pieces_in(runs)) { top <= span.from and span.to <= bottom }
+  claim every span in joined(without_marks(pieces_in(runs))) {
+    top <= span.from and span.to <= bottom
+  }
+
+  pieces_are_cored(runs)
+  joining_reaches_no_further(pieces_in(runs), top, bottom)
+  joining_reaches_no_further(without_marks(pieces_in(runs)), top, bottom)
+}
+
 // A hole never gives more sound core than its length.
 pub proof fn sound_core_fits_its_hole(runs: [LoggedRun]) {
   claim joined(pieces_in(runs)).sum(span => span.to - span.from)

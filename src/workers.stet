@@ -177,6 +177,44 @@ spec fn owed_by_hole(
   }
 }
 
+// Two ranges that meet lose none of a domain's core or pieces between them, and share none. They
+// may share a run.
+pub proof fn ranges_that_meet_add_up(
+  runs: [LoggedRun],
+  intervals: [Interval],
+  upper: DepthRange,
+  lower: DepthRange,
+) {
+  require upper.from <= upper.to, upper.to == lower.from, lower.from <= lower.to
+
+  spec both = DepthRange { from: upper.from, to: lower.to }
+  claim every domain: DomainId, column: Column {
+    if column != :runs {
+      owed_by_hole(domain, column, runs, intervals, upper)
+          + owed_by_hole(domain, column, runs, intervals, lower)
+        == owed_by_hole(domain, column, runs, intervals, both)
+    }
+  } by {
+    cases column
+  }
+}
+
+// A range that takes in all of a hole's core gives each domain what no range does.
+pub proof fn a_wide_range_changes_nothing(
+  runs: [LoggedRun],
+  intervals: [Interval],
+  range: DepthRange,
+) {
+  require every run in runs { range.from <= run.span.from and run.span.to <= range.to }
+  claim every domain: DomainId, column: Column {
+    owed_by_hole(domain, column, runs, intervals, range)
+      == owed_by_hole(domain, column, runs, intervals, DepthRange {})
+  } by {
+    cases column
+    marks.joined_stay_between(runs, range.from, range.to)
+  }
+}
+
 proof fn runs_add_up(logged: [LoggedRun], runs: [Run], intervals: [Interval], range: DepthRange) {
   require runs.map(run => run.span) == logged.map(run => run.span)
   require runs.flat_map(run => run.pieces) == joined(pieces_in(logged))

@@ -8,6 +8,15 @@ proof fn joining_adds_no_length(pieces: [Piece]) {
   if pieces.size > 0 { joining_adds_no_length(pieces[..pieces.size - 1]) }
 }
 
+proof fn joining_reaches_no_further(pieces: [Piece], top: Int, bottom: Int) {
+  require every piece in pieces { top <= piece.span.from and piece.span.to <= bottom }
+  claim every span in joined(pieces) { top <= span.from and span.to <= bottom }
+
+  if pieces.size > 0 {
+    joining_reaches_no_further(pieces[..pieces.size - 1], top, bottom)
+  }
+}
+
 proof fn pieces_fit_their_runs(runs: [LoggedRun]) {
   claim pieces_in(runs).sum(piece => piece.span.to - piece.span.from)
     <= runs.sum(run => run.span.to - run.span.from)
