@@ -157,7 +157,6 @@ pub proof fn joined_stay_between(runs: [LoggedRun], top: Int, bottom: Int) {
     top <= span.from and span.to <= bottom
   }
 
-  pieces_are_cored(runs)
   joining_reaches_no_further(pieces_in(runs), top, bottom)
   joining_reaches_no_further(without_marks(pieces_in(runs)), top, bottom)
 }

@@ -223,11 +223,8 @@ proof fn runs_add_up(logged: [LoggedRun], runs: [Run], intervals: [Interval], ra
     runs.sum(run => owed_by_run(domain, column, run, intervals, range))
       == owed_by_hole(domain, column, logged, intervals, range)
   } by {
-    cases column
     prove runs.sum(run => length_in(domain, run.span, intervals, range))
       == runs.map(run => run.span).sum(span => length_in(domain, span, intervals, range))
-    prove runs.count(run => length_in(domain, run.span, intervals, range) > 0)
-      == runs.map(run => run.span).count(span => length_in(domain, span, intervals, range) > 0)
     split.shares_add_up(runs, run => run.pieces, intervals, range)
     split.shares_add_up(runs, run => run.unmarked_pieces, intervals, range)
   }
