@@ -12,7 +12,7 @@ crosses a domain boundary is split there, and each piece goes to the domain that
 
 ## Input
 
-    rqd [--workers N] [--unmarked] DOMAINS LOG...
+    rqd [--workers N] [--unmarked] [--from MM] [--to MM] DOMAINS LOG...
 
 The files are UTF-8 CSV with a header, and depths are whole millimetres. Rows and columns may come
 in any order, and other columns are ignored. There's a worker for each core, or at most N.
@@ -72,6 +72,26 @@ Anything else in either column is refused, and so is a word on a row with no pie
 that differs from one of the two only in capitals, such as `Piece_Sound`. **Any other misspelling,**
 such as `piece sound`, **makes an ignored column,** whose marks have no effect.
 
+## A range of depths
+
+`--from MM` and `--to MM` grade only the core between two depths, which are the same in every hole.
+Without `--from` the range starts at 0, and without `--to` it has no lower end.
+
+    $ tmp/rqd --from 750 --to 2500 example/domains.csv example/pieces.csv
+    domain,rqd_percent,sound_mm,total_mm,runs
+    fault,40.0,200,500,1
+    granite,91.0,1820,2000,3
+
+- A run that crosses an end of the range gives just the part inside. It counts in `runs` for each
+  domain that has some of that part.
+- A piece is in the range if its midpoint is, and then counts whole. A midpoint exactly at `--from`
+  is inside, and one exactly at `--to` is outside. Pieces are joined first.
+- Every domain still has its row, and `--unmarked` describes the same range.
+- The files are still checked at every depth, so **a mistake outside the range is refused too.**
+
+MM is a whole number of millimetres, 0 or more, and `--to` has to be deeper than the range's start.
+Anything else is a wrong command line. A range that lies below all the core isn't a mistake.
+
 ## Output
 
 There's a row for each domain, in order of name. A split run counts as one run in each domain that
@@ -111,19 +131,24 @@ Proved, for every input:
   reported unless it's empty.
 - No hole or domain that's graded or listed has a name that's blank or holds a hidden character. No
   other text is refused as a name.
-- The parts of a split run add up exactly to its length, and each domain's part is just the
-  millimetres that lie in that domain.
+- Every hole is processed with the range that was read from the command line.
+- The parts of a split run add up exactly to its length in the range, and each domain's part is just
+  those of the millimetres that lie in that domain.
 - A hole's pieces are joined just as described above. Each millimetre of a sound piece is then in
   exactly one joined piece, and no other millimetre is in any. (A sound piece that joins nothing is
   a joined piece by itself.) So a hole never gives more sound core than its length.
 - Cutting a piece in two, with both halves as sound as it was and the cut marked mechanical, leaves
   the same joined pieces.
 - Each joined piece goes to just the run that holds its midpoint. The split gives it to the domain
-  that holds its midpoint, exactly once, if it's 100 mm or more, and otherwise to none.
+  that holds its midpoint, exactly once, if it's 100 mm or more and that midpoint is in the range,
+  and otherwise to none.
 - Recording a run adds each part to the totals that it read for that domain, and writes to no other
   domain. If a total wouldn't fit, it writes nothing.
 - So what a hole adds to each domain's sound pieces, total length and run count is just that
-  domain's share, and the lengths that it adds come to all of its core.
+  domain's share, and the lengths that it adds come to all of its core in the range.
+- What a hole adds to a domain's total length in two ranges that meet comes to what it adds in the
+  range that they make together. So do its sound pieces, before any are left out to stop at 100%.
+- With a range that takes in all of a hole's core, the hole adds just what it does with no range.
 - What a hole adds toward a domain's unmarked grade is just the sound pieces that it would add with
   no marks, and that grade follows from them as any other does. They never get a project refused.
 - The totals that go to the report are read from the ledger after the last hole has finished.
@@ -131,13 +156,13 @@ Proved, for every input:
 - A domain's sound length never exceeds its total length. Sound core is left out only if the whole
   domain is already 100% sound.
 - A grade is sound length over total length, to the nearest tenth, and is from 0 to 100 percent.
-- A hole is refused if its runs or its pieces overlap, or if some of its core is in no domain. The
-  only other reason is a total that wouldn't fit. Grades are printed only if no file and no hole was
-  refused.
+- A hole is refused if its runs or its pieces overlap, or if some of its core is in no domain,
+  whatever the range. The only other reason is a total that wouldn't fit. Grades are printed only if
+  no file and no hole was refused.
 
 Checked at run time, where a failure would end the command with 101 and no grades:
 
-- The domains' final lengths add up to all the core that was logged.
+- The domains' final lengths add up to all the core that was logged in the range.
 - Each hole's intervals are in order once they've been read, which the split's proof relies on.
 
 Only tested:
@@ -149,6 +174,8 @@ Only tested:
 - What's printed doesn't change when pieces are cut, and `--unmarked` only adds its column. Both are
   compared with the model for 1, 2 and 4 workers. A script breaks up 100 holes of known rock, and
   compares `unmarked_percent` with a run on the same logs without their marks.
+- Reading `--from` and `--to`, and refusing a wrong one. What's printed for a range is compared with
+  the model for 1, 2 and 4 workers, and on the 500 holes for three ranges that meet.
 - Reading the marks, and refusing a bad word, a word with no piece or a heading with capitals.
 - Holes really get as many workers as were asked for, up to the number of cores. A script counts the
   program's threads.

@@ -40,6 +40,14 @@ test "the README's marked log" with scenarios {
   })
 }
 
+test "the README's range of depths" with scenarios {
+  with_example(() => {
+    expect run_command("--from 750 --to 2500 domains pieces") == CommandResult {
+      stdout: grades_header + "fault,40.0,200,500,1\ngranite,91.0,1820,2000,3\n",
+    }
+  })
+}
+
 test "sound pieces that a domain has no room for are left out, and reported" with scenarios {
   with_example(() => {
     write_file("domains", domains_header + "A,0,900,upper\nA,900,1000,lower\n")
