@@ -118,52 +118,47 @@ different domains. One that crosses 100,000 takes a few seconds.
 
 ## What's proved, and what's tested
 
-The proofs don't cover reading rows from a file, combining several workers' writes, or wording the
-output. They're about calls that finish, so they don't rule out a crash.
+The proofs cover the work between reading the input and printing the results, and take each hole by
+itself. Reading, printing and combining the workers' updates are only tested. The proofs don't rule
+out a crash.
 
 Proved, for every input:
 
-- Every log on the command line is read, and no grades are printed if one can't be.
+- Every log on the command line is read. No grades are printed if a file can't be read, or if a file
+  or a hole is refused.
 - Merging the logs keeps every run and piece, with its marks, and adds none. Each hole is then
-  processed exactly once, with each of its runs and pieces once.
-- Whenever grades are printed, each hole that was read from the domains file is either processed or
-  listed as having no log, and never both. That list is in order of name, with no hole twice, and is
-  reported unless it's empty.
+  counted exactly once, with each of its runs and pieces once, and with the same range.
+- A hole is refused if its runs or its pieces overlap, or if some of its core is in no domain,
+  whatever the range. The only other reason is a total over 2^63 - 1.
+- Whenever grades are printed, each hole in the domains file is either counted or listed as having
+  no log, and never both. That list is in order of name, with no hole twice.
 - No hole or domain that's graded or listed has a name that's blank or holds a hidden character. No
   other text is refused as a name.
-- Every hole is processed with the range that was read from the command line.
-- The parts of a split run add up exactly to its length in the range, and each domain's part is just
-  those of the millimetres that lie in that domain.
-- A hole's pieces are joined just as described above. Each millimetre of a sound piece is then in
-  exactly one joined piece, and no other millimetre is in any. (A sound piece that joins nothing is
-  a joined piece by itself.) So a hole never gives more sound core than its length.
+- The parts of a split run add up exactly to its length in the range. Each domain gets just the
+  millimetres that lie in it, and counts the run once if there are any.
+- Pieces are joined just as described under Marks. Each millimetre of a sound piece is then in
+  exactly one piece to be graded, and no other millimetre is in any.
 - Cutting a piece in two, with both halves as sound as it was and the cut marked mechanical, leaves
-  the same joined pieces.
-- Each joined piece goes to just the run that holds its midpoint. The split gives it to the domain
-  that holds its midpoint, exactly once, if it's 100 mm or more and that midpoint is in the range,
-  and otherwise to none.
-- Recording a run adds each part to the totals that it read for that domain, and writes to no other
-  domain. If a total wouldn't fit, it writes nothing.
-- So what a hole adds to each domain's sound pieces, total length and run count is just that
-  domain's share, and the lengths that it adds come to all of its core in the range.
+  the same pieces to be graded.
+- Once it's joined, a sound piece counts just if it's 100 mm or more and its midpoint is in the
+  range. It counts once, whole, for the domain that holds that midpoint.
+- A hole never gives more sound core than its whole length. But since pieces count whole, **it can
+  give more than it has in the range or in one domain,** or none where its rock is solid.
+- A hole adds nothing else to any domain. The totals are taken after the last hole has finished, and
+  runs that are added one at a time give the same totals in any order.
 - What a hole adds to a domain's total length in two ranges that meet comes to what it adds in the
   range that they make together. So do its sound pieces, before any are left out to stop at 100%.
 - With a range that takes in all of a hole's core, the hole adds just what it does with no range.
-- What a hole adds toward a domain's unmarked grade is just the sound pieces that it would add with
-  no marks, and that grade follows from them as any other does. They never get a project refused.
-- The totals that go to the report are read from the ledger after the last hole has finished.
-- Any number of runs, added one after another, give the same totals in any order.
-- A domain's sound length never exceeds its total length. Sound core is left out only if the whole
-  domain is already 100% sound.
+- The unmarked grade is worked out like any other, from the pieces that would count if the logs had
+  no marks. It never gets a project refused.
+- A domain's sound length never exceeds its total length. Sound core is left out for that reason
+  only if the whole domain is already 100% sound.
 - A grade is sound length over total length, to the nearest tenth, and is from 0 to 100 percent.
-- A hole is refused if its runs or its pieces overlap, or if some of its core is in no domain,
-  whatever the range. The only other reason is a total that wouldn't fit. Grades are printed only if
-  no file and no hole was refused.
 
 Checked at run time, where a failure would end the command with 101 and no grades:
 
 - The domains' final lengths add up to all the core that was logged in the range.
-- Each hole's intervals are in order once they've been read, which the split's proof relies on.
+- Each hole's intervals are in order once they've been read, which the proofs on split runs rely on.
 
 Only tested:
 
@@ -188,4 +183,4 @@ Only tested:
   for 1, 2 and 4 workers, and a script has 100,000 holes named with real threads.
 - A project is refused only if one of its files or holes is.
 - The time for long holes and long runs. A script times the same pieces in projects of many shapes.
-- Passing on what was read from each file, and printing the results.
+- Passing on what was read from each file, and printing every domain with its own name and numbers.
