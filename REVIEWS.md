@@ -50,3 +50,54 @@ exit code is 0 and, unless it says otherwise, there's nothing on standard error.
 
 Also, `rqd --to domains.csv log.csv`, with the number forgotten, exits with 2 but says "too few
 arguments". The ticket asks for a message that names the option, which it gives with two logs.
+
+## 2027-01-07, at 7e19965
+
+**One small bug, in a message. No wrong grade was found.** This review looked where the one above
+didn't, all on the built program:
+
+- 30,000 copies of a marked log, each with one to three random slips such as a stray quote, comma or
+  line break. None crashed it, and the 2,783 that it accepted gave the same lengths and run counts
+  as a separate reader. The lines that messages give after blank lines and cells of several lines.
+- 800 repeats of 4 workers racing on 3 domains, and 900 with one bad log, bad hole or missing file
+  among 40 good logs. The answer never varied. Runs that cross up to 20,000 shared domains in
+  shuffled orders didn't deadlock.
+- A log that's replaced or added to while it's read, named pipes, and signals during the work. It
+  printed the whole answer or no grades. Slow and non-blocking pipes and a terminal lost none of
+  20,001 notes.
+- A 4.5 GB log (3 s, and as much memory as the file), a million domains, 2 million runs in one
+  domain, and depths and row orders chosen to slow a hash table or a sort. None took over 3 s.
+
+### Bugs
+
+1. **A quote that isn't closed is blamed on a later row, which has nothing wrong with it.** With the
+   interval `A,0,3000,g`, give this log:
+
+       hole,run_from_mm,run_to_mm,piece_from_mm,piece_to_mm,remarks
+       A,0,1000,0,500,"clay seam
+       A,1000,2000,1000,1500,
+       A,2000,3000,2000,2500,"broken, wet"
+
+   - **The right answer** is a refusal that gives line 2. NOTES.md says "A message about a row gives
+     the line on which that row starts", and closing the quote on line 2 is all that the log needs.
+   - **The program** exits with 1, as it should, but says `there's text after a cell's closing
+     quote, on line 4 (a quote inside a quoted cell has to be doubled)`. In a longer log whose next
+     quote was on line 900, it gave line 900. Nothing points to line 2.
+   - A stray quote or CR on the second line of a row also gives that line, and not the row's first.
+
+### For the owner to decide
+
+The eight cases above still stand, since the code hasn't changed. These are smaller.
+
+1. **Two more ways to split a domain with nothing said.** `fault zone` with one space and with two
+   are separate rows, at 100.0 and 0.0 for rock that's 50% sound. So are a name and the same name
+   followed by U+2800, the blank Braille pattern, and U+2800 alone passes as a name. Both follow the
+   rule on names as it's written.
+2. **The `'` that guards against formulas can go inside a name.** `shale;-wet` is printed as
+   `shale;'-wet`, and `sand,+clay` as `sand,'+clay`, so looking up the row by its name fails.
+   NOTES.md only speaks of a `'` before a name.
+3. **The warnings are lost if standard error can't be written.** With `2>/dev/full` and a forgotten
+   log, the grades are printed and the exit code is 0.
+
+Also, `--help` exits with 101 if its text can't be written, where README.md gives 3 for output that
+can't be written. The grades do give 3.
