@@ -336,6 +336,67 @@ test "a range that's shorter than a piece in it is 100% sound, with a note" with
   })
 }
 
+// Hole A has 20 runs of one piece each, which all join into one.
+fn solid_granite() -> Text {
+  runs = List.filled_by(20, at => "{1500 * at},{1500 * (at + 1)}")
+  "break_below," + log_header + runs.map(run => "mechanical,A,{run},{run}\n").join("")
+}
+
+test "solid rock is 100% sound in a range that leaves out its midpoint" with scenarios {
+  with_example(() => {
+    write_file("domains", domains_header + "A,0,30000,granite\n")
+    write_file("pieces", solid_granite())
+    expect run_command("--unmarked --to 12000 domains pieces")
+      == CommandResult { stdout: unmarked_header + "granite,100.0,12000,12000,8,100.0\n" }
+  })
+}
+
+test "a long piece doesn't lift the grade of other holes' rubble in a range" with scenarios {
+  with_example(() => {
+    var intervals = "A,0,30000,granite\n", rubble = ""
+    for hole in 1..=15 {
+      intervals.add("B{hole},0,30000,granite\n")
+      rubble.add(",B{hole},13500,15000,,\n,B{hole},15000,16500,,\n")
+    }
+
+    write_file("domains", domains_header + intervals)
+    write_file("pieces", solid_granite() + rubble)
+    expect run_command("--workers 4 --from 14000 --to 16000 domains pieces")
+      == CommandResult { stdout: grades_header + "granite,6.3,2000,32000,32\n" }
+  })
+}
+
+test "a piece's part in the range goes to the domain that holds that part's midpoint"
+    with scenarios {
+  with_example(() => {
+    intervals = ["A", "B", "C"].map(hole => "{hole},0,1000,shale\n{hole},1000,3000,granite\n")
+    write_file("domains", domains_header + intervals.join(""))
+    write_file("pieces", log_header + "A,0,3000,700,2000\nB,0,3000,800,1500\nC,0,3000,1200,3000\n")
+    expect run_command("--to 1200 domains pieces")
+      == CommandResult { stdout: grades_header + "granite,66.7,400,600,3\nshale,16.7,500,3000,3\n" }
+  })
+}
+
+test "a piece is held to 100 mm by its whole length, however little is in the range"
+    with scenarios {
+  with_example(() => {
+    write_file("domains", domains_header + "A,0,3000,granite\nB,0,3000,shale\n")
+    write_file(
+      "pieces",
+      marked_header + """
+        A,0,3000,901,1001,,
+        A,0,3000,1950,2049,,
+        B,0,1000,930,1000,,mechanical
+        B,1000,3000,1000,1040,,
+        B,1000,3000,1800,2900,no,
+        """,
+    )
+    expect run_command("--unmarked --from 1000 --to 2000 domains pieces") == CommandResult {
+      stdout: unmarked_header + "granite,0.1,1,1000,1,0.1\nshale,4.0,40,1000,1,20.0\n",
+    }
+  })
+}
+
 // It's too large for 128 bits.
 const huge = "1" + "0".repeat(40)
 
