@@ -52,7 +52,9 @@ pub fn record(parts: Map<DomainId, Part>) {
     every domain: DomainId, column: Column { gain(domain, column) == share(parts, domain, column) }
   }
 
-  claim if succeeds { length_gained() == parts.values().sum(part => part.length) }
+  claim if succeeds {
+    every column: Column { total_gain(column) == parts.values().sum(part => column.in_part(part)) }
+  }
 
   // It only fails if a total wouldn't fit, and then it has written nothing.
   claim if fails { Ledger.set never called }
@@ -81,10 +83,12 @@ fn add(parts: Map<DomainId, Part>) {
         == if _rest.has(each) { 0 } else { share(parts, each, column) }
     }
 
-    invariant updates.sum(update => update.totals.length)
-        + length_gained()
-        + _rest.entry_list().sum(entry => entry.value.length)
-      == parts.values().sum(each => each.length)
+    invariant every column: Column {
+      updates.sum(update => column.in_totals(update.totals))
+          + total_gain(column)
+          + _rest.entry_list().sum(entry => column.in_part(entry.value))
+        == parts.values().sum(each => column.in_part(each))
+    }
 
     totals = Ledger.get(domain)
         .plus(Totals.of_run(part.length, part.sound_pieces, part.unmarked_pieces))
@@ -99,8 +103,16 @@ fn add(parts: Map<DomainId, Part>) {
       to_write(updates[at..], domain, column) + gain(domain, column) == share(parts, domain, column)
     }
 
-    invariant updates[at..].sum(each => each.totals.length) + length_gained()
-      == parts.values().sum(each => each.length)
+    invariant every column: Column {
+      updates[at..].sum(each => column.in_totals(each.totals)) + total_gain(column)
+        == parts.values().sum(each => column.in_part(each))
+    }
+
+    prove every domain: DomainId, column: Column {
+      to_write(updates[at..], domain, column)
+        == to_write(updates[at + 1..], domain, column)
+          + if update.domain == domain { column.in_totals(update.totals) } else { 0 }
+    }
 
     Ledger.set(update.domain, update.totals)
   }
@@ -157,10 +169,10 @@ pub spec fn gain(domain: Int, column: Column) -> Int {
     })
 }
 
-// The same for the total lengths of all the domains together.
-pub spec fn length_gained() -> Int {
-  Ledger.set.calls.sum(call => call.args.totals.length)
-    - Ledger.get.calls.sum(call => call.result?.length else 0)
+// The same for all the domains together.
+pub spec fn total_gain(column: Column) -> Int {
+  Ledger.set.calls.sum(call => column.in_totals(call.args.totals))
+    - Ledger.get.calls.sum(call => if call.result is some(was) { column.in_totals(was) } else { 0 })
 }
 
 spec fn is_too_full(was: Totals, part: Part) -> Bool {

@@ -46,10 +46,11 @@ fn rock_at(rows: Rows, hole: Int, halves: i128) -> Rock? {
   )?.rock
 }
 
-// This takes half millimetres too.
-fn is_in_range(halves: i128, depths: Depths) -> Bool {
-  if depths.to is some(to) and halves >= 2 * i128(to) { return false }
-  halves >= 2 * i128(depths.from else 0)
+// Returns the depth of the top of each millimetre of the stretch that's in the range.
+fn millimetres_in(stretch: Range, depths: Depths) -> List<Int> {
+  List
+    .filled_by(stretch.to - stretch.from, at => stretch.from + at)
+    .filter(depth => depth >= (depths.from else 0) and (depths.to is not some(to) or depth < to))
 }
 
 data Sums { sound_pieces: Int = 0, total: Int = 0, runs: Int = 0 }
@@ -57,21 +58,16 @@ data Sums { sound_pieces: Int = 0, total: Int = 0, runs: Int = 0 }
 fn sums_for(rows: Rows, rock: Rock, depths: Depths) -> Sums {
   var sums = Sums {}
   for (hole, run) in runs_of(rows) {
-    var total = 0
-    for depth in run.from..run.to {
-      halves = 2 * i128(depth)
-      if is_in_range(halves, depths) and rock_at(rows, hole, halves) == rock { total += 1 }
-    }
-
+    total = millimetres_in(run, depths).count(depth => rock_at(rows, hole, 2 * i128(depth)) == rock)
     sums.total += total
     if total > 0 { sums.runs += 1 }
   }
 
   for (hole, piece) in sound_pieces(rows) {
-    midpoint = i128(piece.from) + piece.to
-    if not is_in_range(midpoint, depths) { continue }
-    if piece.to - piece.from >= 100 and rock_at(rows, hole, midpoint) == rock {
-      sums.sound_pieces += piece.to - piece.from
+    part = millimetres_in(piece, depths)
+    (some(first), some(last)) = (part.first(), part.last()) else continue
+    if piece.to - piece.from >= 100 and rock_at(rows, hole, i128(first) + last + 1) == rock {
+      sums.sound_pieces += part.size
     }
   }
 

@@ -1,7 +1,7 @@
 // Processes several holes at once.
 import cores
 import ./domains { Domains }
-import ./ledger { Column, Ledger, gain, length_gained }
+import ./ledger { Column, Ledger, gain, total_gain }
 import ./logs { Hole }
 import ./marks { LoggedRun, joined, pieces_in, without_marks }
 import ./sheet { Mistake, Name }
@@ -68,13 +68,24 @@ fn process_all(domains: Domains, holes: [Hole], range: DepthRange) {
 
 fn process(domains: Domains, hole: Hole, range: DepthRange) {
   // The domains gain all of the hole's core in the range, and each gains just its own share.
-  claim if succeeds { length_gained() == cored_length(hole, range) }
+  claim if succeeds { total_gain(:length) == cored_length(hole, range) }
   claim if succeeds {
     hole.runs() returns logged and every domain: DomainId, column: Column {
       gain(domain, column)
         == owed_by_hole(domain, column, logged, intervals_of(hole, domains), range)
     }
   }
+
+  // Between them they gain just the sound core that lies in the range, so a hole never gives more
+  // than it has core there.
+  claim if succeeds {
+    hole.runs() returns logged
+      and total_gain(:sound_pieces) == sound_core_in(joined(pieces_in(logged)), range)
+      and total_gain(:unmarked_pieces)
+        == sound_core_in(joined(without_marks(pieces_in(logged))), range)
+  }
+
+  claim if succeeds { total_gain(:sound_pieces) <= cored_length(hole, range) }
 
   // A hole that contradicts itself or the domains is refused, and any other only if it won't fit.
   claim if succeeds { is_consistent(hole, domains) }
@@ -89,7 +100,7 @@ fn process(domains: Domains, hole: Hole, range: DepthRange) {
   runs = marks.apply(logged_runs)
   for done, run in runs {
     invariant every each in runs[..done] { is_covered(each.span, intervals) }
-    invariant length_gained()
+    invariant total_gain(:length)
       == runs[..done].map(each => each.span).sum(span => length_in_range(span, range))
     invariant every domain: DomainId, column: Column {
       gain(domain, column)
@@ -103,7 +114,7 @@ fn process(domains: Domains, hole: Hole, range: DepthRange) {
 }
 
 fn process_run(hole: Name, run: Run, intervals: Intervals, range: DepthRange) {
-  claim if succeeds { length_gained() == length_in_range(run.span, range) }
+  claim if succeeds { total_gain(:length) == length_in_range(run.span, range) }
   claim if succeeds {
     every domain: DomainId, column: Column {
       gain(domain, column) == owed_by_run(domain, column, run, intervals, range)
@@ -131,6 +142,11 @@ fn process_run(hole: Name, run: Run, intervals: Intervals, range: DepthRange) {
 
 spec fn cored_length(hole: Hole, range: DepthRange) -> Int {
   hole.pieces_by_run.keys().sum(run => length_in_range(run, range))
+}
+
+// How much of the range is in pieces of 100 mm or more.
+spec fn sound_core_in(pieces: [Span], range: DepthRange) -> Int {
+  pieces.sum(piece => if piece.to - piece.from >= 100 { length_in_range(piece, range) } else { 0 })
 }
 
 spec fn intervals_of(hole: Hole, domains: Domains) -> [Interval] {
