@@ -8,12 +8,12 @@ None.
 
 1. No core is lost or counted twice: the parts of a split run add up exactly to the run's length in
    the range of depths, and each domain gets those of the millimetres that lie in it.
-2. A piece counts just if it's sound, is at least 100 mm long and has its midpoint in the range. It
-   counts whole, and only for the domain that holds its midpoint. Pieces that are joined across
-   mechanical breaks are one piece.
+2. A piece counts just if it's sound and its whole length is at least 100 mm. It gives just its
+   millimetres in the range, all to the domain that holds the midpoint of that part. Pieces that are
+   joined across mechanical breaks are one piece.
 3. A domain's sound length never exceeds its total length, so its grade is from 0 to 100 percent.
 4. The sound and total lengths of all the domains that a run touches change as one step. A joined
-   piece is added in the step of the run that holds its midpoint.
+   piece is added in the step of the run that holds the midpoint of its part in the range.
 5. The final totals are the same whatever the number of workers.
 6. Logs that contradict themselves or the domains are refused, even if the mistake is outside the
    range, and no grades are printed.
@@ -24,13 +24,15 @@ None.
    that Unicode calls default ignorable.
 9. Cutting a piece in two, with both halves as sound as it was and the cut marked mechanical, never
    changes any domain's `rqd_percent` or `sound_mm`.
-10. No millimetre of an unsound piece is ever in `sound_mm`, and no millimetre is in it twice. So a
-    hole never gives more sound core than its length, though a run may.
+10. No millimetre of an unsound piece is ever in `sound_mm`, nor one outside the range, and none is
+    in it twice. So a hole never gives more sound core than it has core in the range, though a run
+    may.
 11. `unmarked_percent` is always the grade of the same logs without their marks, in the same range,
     whatever the number of workers. Asking for it changes no other column, nor standard error or the
     exit code.
 12. Two ranges that meet lose no core between them and share none: a domain's two `total_mm` add up
-    to its `total_mm` for the range that they make together.
+    to its `total_mm` for the range that they make together. Their sound pieces add up too, but only
+    over all the domains together.
 13. A range that takes in all the core gives the same answers as no range.
 
 ## Other rules
@@ -45,10 +47,9 @@ None.
   too. In the domains file, such columns are ignored like any other.
 - Core that lies in no domain is refused.
 - A midpoint that's exactly on a boundary belongs to the deeper domain, or the deeper run.
-- A piece is judged by its whole length, even if a boundary or an end of the range crosses it. Joins
-  cross the ends of the range too.
-- With a range, the limit on a domain's sound length is its core in that range. So the `sound_mm` of
-  two ranges that meet may add up to less than that of the range that they make together.
+- With a range, the limit on a domain's sound length is its core in that range. So even over all the
+  domains, the `sound_mm` of two ranges that meet needn't add up if a note says that some was left
+  out.
 - `--from` and `--to` take only digits, so 500.0 and +500 are refused there. They may be deeper than
   any depth that a file can give, up to the 5,000 digits that Stet reads.
 - A run may cross several boundaries. If it meets one domain twice, those stretches are one part.

@@ -80,12 +80,14 @@ Without `--from` the range starts at 0, and without `--to` it has no lower end.
     $ tmp/rqd --from 750 --to 2500 example/domains.csv example/pieces.csv
     domain,rqd_percent,sound_mm,total_mm,runs
     fault,40.0,200,500,1
-    granite,91.0,1820,2000,3
+    granite,81.0,1620,2000,3
 
 - A run that crosses an end of the range gives just the part inside. It counts in `runs` for each
   domain that has some of that part.
-- A piece is in the range if its midpoint is, and then counts whole. A midpoint exactly at `--from`
-  is inside, and one exactly at `--to` is outside. Pieces are joined first.
+- Pieces are joined first, and are held to 100 mm by their whole length. One that counts gives just
+  its millimetres in the range, however few.
+- Those all go to the domain that holds the midpoint of that part. So a piece that two ranges share
+  may go to a different domain in each.
 - Every domain still has its row, and `--unmarked` describes the same range.
 - The files are still checked at every depth, so **a mistake outside the range is refused too.**
 
@@ -140,14 +142,16 @@ Proved, for every input:
   exactly one piece to be graded, and no other millimetre is in any.
 - Cutting a piece in two, with both halves as sound as it was and the cut marked mechanical, leaves
   the same pieces to be graded.
-- Once it's joined, a sound piece counts just if it's 100 mm or more and its midpoint is in the
-  range. It counts once, whole, for the domain that holds that midpoint.
-- A hole never gives more sound core than its whole length. But since pieces count whole, **it can
-  give more than it has in the range or in one domain,** or none where its rock is solid.
+- Once it's joined, a sound piece counts just if its whole length is 100 mm or more. It gives just
+  its millimetres in the range, once, to the domain that holds the midpoint of that part.
+- Over all the domains together, a hole gives exactly those millimetres, and so never more sound
+  core than it has core in the range. But a boundary doesn't divide a piece, so **a hole can give
+  one domain more than it has there,** or none where its rock is solid.
 - A hole adds nothing else to any domain. The totals are taken after the last hole has finished, and
   runs that are added one at a time give the same totals in any order.
 - What a hole adds to a domain's total length in two ranges that meet comes to what it adds in the
-  range that they make together. So do its sound pieces, before any are left out to stop at 100%.
+  range that they make together. So do its sound pieces over all the domains together, before any
+  are left out to stop at 100%.
 - With a range that takes in all of a hole's core, the hole adds just what it does with no range.
 - The unmarked grade is worked out like any other, from the pieces that would count if the logs had
   no marks. It never gets a project refused.

@@ -53,7 +53,9 @@ pub fn record(parts: Map<DomainId, Part>) {
   }
 
   claim if succeeds {
-    every column: Column { total_gain(column) == parts.values().sum(part => column.in_part(part)) }
+    every column: Column {
+      total_gain(column) == parts.values().sum(part => column.in_part(part))
+    }
   }
 
   // It only fails if a total wouldn't fit, and then it has written nothing.

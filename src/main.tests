@@ -43,7 +43,7 @@ test "the README's marked log" with scenarios {
 test "the README's range of depths" with scenarios {
   with_example(() => {
     expect run_command("--from 750 --to 2500 domains pieces") == CommandResult {
-      stdout: grades_header + "fault,40.0,200,500,1\ngranite,91.0,1820,2000,3\n",
+      stdout: grades_header + "fault,40.0,200,500,1\ngranite,81.0,1620,2000,3\n",
     }
   })
 }
@@ -241,15 +241,15 @@ test "a mark's heading with capitals is refused" with scenarios {
 test "either end of a range may be given alone" with scenarios {
   with_example(() => {
     expect run_command("--from 750 domains pieces") == CommandResult {
-      stdout: grades_header + "fault,20.0,200,1000,1\ngranite,91.0,1820,2000,3\n",
+      stdout: grades_header + "fault,20.0,200,1000,1\ngranite,81.0,1620,2000,3\n",
     }
 
     expect run_command("--to 750 domains pieces")
-      == CommandResult { stdout: grades_header + "fault,0.0,0,600,2\ngranite,77.8,700,900,2\n" }
+      == CommandResult { stdout: grades_header + "fault,0.0,0,600,2\ngranite,100.0,900,900,2\n" }
   })
 }
 
-test "a midpoint exactly at --from is inside the range, and one at --to is outside" with scenarios {
+test "a piece that crosses an end of the range gives just the part inside" with scenarios {
   with_example(() => {
     write_file("domains", domains_header + "A,0,3000,granite\nB,0,3000,shale\n")
     write_file(
@@ -266,7 +266,7 @@ test "a midpoint exactly at --from is inside the range, and one at --to is outsi
         """,
     )
     expect run_command("--from 1000 --to 2000 domains pieces") == CommandResult {
-      stdout: grades_header + "granite,42.0,420,1000,1\nshale,10.1,101,1000,1\n",
+      stdout: grades_header + "granite,46.0,460,1000,1\nshale,10.1,101,1000,1\n",
     }
   })
 }
@@ -321,18 +321,16 @@ test "a join crosses the end of a range, even from a run that's outside it" with
     write_file("domains", domains_header + "A,0,2000,granite\n")
     write_file("pieces", marked_header + "A,0,1000,960,1000,,mechanical\nA,1000,2000,1000,1080,,\n")
     expect run_command("--from 1000 domains pieces")
-      == CommandResult { stdout: grades_header + "granite,12.0,120,1000,1\n" }
+      == CommandResult { stdout: grades_header + "granite,8.0,80,1000,1\n" }
     expect run_command("--to 1000 domains pieces")
-      == CommandResult { stdout: grades_header + "granite,0.0,0,1000,1\n" }
+      == CommandResult { stdout: grades_header + "granite,4.0,40,1000,1\n" }
   })
 }
 
-test "a range that's shorter than a piece in it is 100% sound, with a note" with scenarios {
+test "a range that's shorter than a piece in it is 100% sound, with no note" with scenarios {
   with_example(() => {
-    expect run_command("--from 300 --to 400 domains pieces") == CommandResult {
-      stdout: grades_header + "fault,0.0,0,100,1\ngranite,100.0,100,100,1\n",
-      stderr: "rqd: granite: left out 600 mm of sound pieces, so that its grade isn't over 100%\n",
-    }
+    expect run_command("--from 300 --to 400 domains pieces")
+      == CommandResult { stdout: grades_header + "fault,0.0,0,100,1\ngranite,100.0,100,100,1\n" }
   })
 }
 

@@ -2,8 +2,6 @@
 import ./span { DepthRange, Span, length_in_range }
 import ./totals { Millimetres }
 
-const shortest_sound_piece = 100
-
 // A domain's position in the project's list of domains.
 pub type DomainId = Size
 
@@ -16,8 +14,9 @@ pub type Intervals = List<Interval>
 // They go from the top down, and don't overlap.
 pub type Pieces = List<Span> where every i in 1..it.size { it[i - 1].to <= it[i].from }
 
-// `pieces` are the sound ones whose midpoints it holds, once they're joined, so they may reach into
-// other runs. `unmarked_pieces` are those that it would have if the logs had no marks.
+// `pieces` are those that count, joined and then trimmed to the range of depths. It holds their
+// midpoints, but they may reach into other runs. `unmarked_pieces` are those that it would have if
+// the logs had no marks.
 pub data Run { span: Span, pieces: Pieces, unmarked_pieces: Pieces }
   where every piece in pieces {
     not piece.has_midpoint_above(span.from) and piece.has_midpoint_above(span.to)
@@ -45,6 +44,11 @@ pub fn Run.split(self, intervals: Intervals, range: DepthRange) -> Map<DomainId,
     result.values().sum(part => part.sound_pieces) == sound_between(@pieces, range.from, range.to)
   }
 
+  claim if succeeds {
+    result.values().sum(part => part.unmarked_pieces)
+      == sound_between(@unmarked_pieces, range.from, range.to)
+  }
+
   // Each domain gets just what lies in it, and has no part if that's nothing.
   claim if succeeds {
     every domain: DomainId { has_its_share(result, domain, self, intervals, range) }
@@ -68,6 +72,8 @@ pub fn Run.split(self, intervals: Intervals, range: DepthRange) -> Map<DomainId,
       == max(min(reached, range.to) - max(@span.from, range.from), 0)
     invariant parts.values().sum(part => part.sound_pieces)
       == sound_between(@pieces, range.from, min(reached, range.to))
+    invariant parts.values().sum(part => part.unmarked_pieces)
+      == sound_between(@unmarked_pieces, range.from, min(reached, range.to))
     invariant every domain: DomainId { has_its_share(parts, domain, self, intervals[..at], range) }
     invariant every _, part in parts { part.length > 0 }
     invariant every done in intervals[..at] {
@@ -107,7 +113,7 @@ pub fn Run.split(self, intervals: Intervals, range: DepthRange) -> Map<DomainId,
   parts
 }
 
-// A piece is judged by its whole length, since a boundary is not a break in the rock.
+// A piece goes whole to one side of a boundary, since that's not a break in the rock.
 fn sound_pieces_in(pieces: Pieces, interval: Span) -> Millimetres {
   claim result == sound_between(pieces, interval.from, interval.to)
 
@@ -116,8 +122,9 @@ fn sound_pieces_in(pieces: Pieces, interval: Span) -> Millimetres {
   inside = pieces[first..end]
   prove sound_between(pieces[..first], interval.from, interval.to) == 0
   prove sound_between(pieces[end..], interval.from, interval.to) == 0
-  prove sound_between(inside, interval.from, interval.to) == inside.sum(sound_length)
-  inside.sum(piece => if piece.length() >= shortest_sound_piece { piece.length() } else { 0 })
+  prove sound_between(inside, interval.from, interval.to)
+    == inside.sum(piece => piece.to - piece.from)
+  inside.sum(piece => piece.length())
 }
 
 // The claims' terms follow. They're written from the spec, and share nothing with the code above.
@@ -128,14 +135,10 @@ spec fn shared_in_range(a: Span, b: Span, range: DepthRange) -> Int {
   max(min(min(a.to, b.to), range.to) - max(max(a.from, b.from), range.from), 0)
 }
 
-spec fn sound_length(piece: Span) -> Int {
-  if piece.to - piece.from >= 100 { piece.to - piece.from } else { 0 }
-}
-
 // The length of the sound pieces whose midpoints are at `top` or below it, and above `bottom`.
-spec fn sound_between(pieces: [Span], top: Int, bottom: Int) -> Int {
+pub spec fn sound_between(pieces: [Span], top: Int, bottom: Int) -> Int {
   pieces.sum(piece => if 2 * top <= piece.from + piece.to < 2 * bottom {
-    sound_length(piece)
+    piece.to - piece.from
   } else {
     0
   })

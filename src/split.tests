@@ -22,10 +22,6 @@ fn boundary_at(depth: Millimetres) -> Intervals {
   [interval(granite, 0, depth), interval(fault, depth, 9000)]
 }
 
-test "a piece of 100 mm counts, and one of 99 doesn't" {
-  expect parts_of([span(1000, 1100), span(1100, 1199)], boundary_at(5000)) == [(granite, 1000, 100)]
-}
-
 test "a piece goes whole to the domain that holds its midpoint" {
   expect parts_of([span(1340, 1450)], boundary_at(1400)) == [(granite, 400, 110), (fault, 600, 0)]
   expect parts_of([span(1350, 1460)], boundary_at(1400)) == [(granite, 400, 0), (fault, 600, 110)]
@@ -79,13 +75,6 @@ test "a run gives just what's in the range, and nothing if it only touches it" {
   expect parts_of([], boundary_at(1400), between(1400, 9000)) == [(fault, 600, 0)]
   expect parts_of([], boundary_at(1400), between(0, 1400)) == [(granite, 400, 0)]
   expect parts_of([], boundary_at(1400), each(between(0, 1000), between(2000, 9000))) == []
-}
-
-test "a piece is in the range, whole, if its midpoint is at the start or above the end" {
-  expect parts_of([span(1350, 1450)], boundary_at(5000), between(1400, 1401)) == [(granite, 1, 100)]
-  expect parts_of([span(1350, 1450)], boundary_at(5000), between(1399, 1400)) == [(granite, 1, 0)]
-  expect parts_of([span(1349, 1450)], boundary_at(5000), between(1400, 1401)) == [(granite, 1, 0)]
-  expect parts_of([span(1349, 1450)], boundary_at(5000), between(1399, 1400)) == [(granite, 1, 101)]
 }
 
 test "core in no domain is refused outside the range too" {

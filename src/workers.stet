@@ -3,10 +3,12 @@ import cores
 import ./domains { Domains }
 import ./ledger { Column, Ledger, gain, total_gain }
 import ./logs { Hole }
-import ./marks { LoggedRun, joined, pieces_in, without_marks }
+import ./marks { LoggedRun, counted, joined, pieces_in, sound_core_in, without_marks }
 import ./sheet { Mistake, Name }
 import ./span { DepthRange, Span, are_apart, length_in_range }
-import ./split { DomainId, Interval, Intervals, Run, is_covered, length_in, sound_in }
+import ./split {
+  DomainId, Interval, Intervals, Run, is_covered, length_in, sound_between, sound_in,
+}
 import ./totals { Totals }
 
 // Returns the totals in the range for each of `domains.names`. Each worker has a core, and takes
@@ -97,11 +99,15 @@ fn process(domains: Domains, hole: Hole, range: DepthRange) {
   intervals = domains.by_hole.get(hole.name)
     else fail Mistake { message: "hole {hole.name} has no domain intervals" }
   logged_runs = hole.runs()
-  runs = marks.apply(logged_runs)
+  runs = marks.apply(logged_runs, range)
   for done, run in runs {
     invariant every each in runs[..done] { is_covered(each.span, intervals) }
     invariant total_gain(:length)
       == runs[..done].map(each => each.span).sum(span => length_in_range(span, range))
+    invariant total_gain(:sound_pieces)
+      == sound_between(runs[..done].flat_map(each => each.pieces), range.from, range.to)
+    invariant total_gain(:unmarked_pieces)
+      == sound_between(runs[..done].flat_map(each => each.unmarked_pieces), range.from, range.to)
     invariant every domain: DomainId, column: Column {
       gain(domain, column)
         == runs[..done].sum(each => owed_by_run(domain, column, each, intervals, range))
@@ -111,10 +117,20 @@ fn process(domains: Domains, hole: Hole, range: DepthRange) {
   }
 
   proof runs_add_up(logged_runs, runs, intervals, range)
+  proof counted_add_up(joined(pieces_in(logged_runs)), range)
+  proof counted_add_up(joined(without_marks(pieces_in(logged_runs))), range)
+  proof marks.sound_core_fits_its_hole(logged_runs, range)
+  prove logged_runs.map(run => run.span).sum(span => length_in_range(span, range))
+    == cored_length(hole, range)
 }
 
 fn process_run(hole: Name, run: Run, intervals: Intervals, range: DepthRange) {
-  claim if succeeds { total_gain(:length) == length_in_range(run.span, range) }
+  claim if succeeds {
+    total_gain(:length) == length_in_range(run.span, range)
+      and total_gain(:sound_pieces) == sound_between(run.pieces, range.from, range.to)
+      and total_gain(:unmarked_pieces) == sound_between(run.unmarked_pieces, range.from, range.to)
+  }
+
   claim if succeeds {
     every domain: DomainId, column: Column {
       gain(domain, column) == owed_by_run(domain, column, run, intervals, range)
@@ -142,11 +158,6 @@ fn process_run(hole: Name, run: Run, intervals: Intervals, range: DepthRange) {
 
 spec fn cored_length(hole: Hole, range: DepthRange) -> Int {
   hole.pieces_by_run.keys().sum(run => length_in_range(run, range))
-}
-
-// How much of the range is in pieces of 100 mm or more.
-spec fn sound_core_in(pieces: [Span], range: DepthRange) -> Int {
-  pieces.sum(piece => if piece.to - piece.from >= 100 { length_in_range(piece, range) } else { 0 })
 }
 
 spec fn intervals_of(hole: Hole, domains: Domains) -> [Interval] {
@@ -186,15 +197,16 @@ spec fn owed_by_hole(
   range: DepthRange,
 ) -> Int {
   match column {
-    :sound_pieces => sound_in(domain, joined(pieces_in(runs)), intervals, range)
+    :sound_pieces => sound_in(domain, counted(joined(pieces_in(runs)), range), intervals, range)
     :length => runs.sum(run => length_in(domain, run.span, intervals, range))
     :runs => runs.count(run => length_in(domain, run.span, intervals, range) > 0)
-    :unmarked_pieces => sound_in(domain, joined(without_marks(pieces_in(runs))), intervals, range)
+    :unmarked_pieces =>
+      sound_in(domain, counted(joined(without_marks(pieces_in(runs))), range), intervals, range)
   }
 }
 
-// Two ranges that meet lose none of a domain's core or pieces between them, and share none. They
-// may share a run.
+// Two ranges that meet lose none of a domain's core between them, and share none. The same goes for
+// sound core over all the domains together, since a piece may go to a different one in each.
 pub proof fn ranges_that_meet_add_up(
   runs: [LoggedRun],
   intervals: [Interval],
@@ -204,14 +216,14 @@ pub proof fn ranges_that_meet_add_up(
   require upper.from <= upper.to, upper.to == lower.from, lower.from <= lower.to
 
   spec both = DepthRange { from: upper.from, to: lower.to }
-  claim every domain: DomainId, column: Column {
-    if column != :runs {
-      owed_by_hole(domain, column, runs, intervals, upper)
-          + owed_by_hole(domain, column, runs, intervals, lower)
-        == owed_by_hole(domain, column, runs, intervals, both)
-    }
-  } by {
-    cases column
+  claim every domain: DomainId {
+    owed_by_hole(domain, :length, runs, intervals, upper)
+        + owed_by_hole(domain, :length, runs, intervals, lower)
+      == owed_by_hole(domain, :length, runs, intervals, both)
+  }
+
+  claim every pieces: List<Span> {
+    sound_core_in(pieces, upper) + sound_core_in(pieces, lower) == sound_core_in(pieces, both)
   }
 }
 
@@ -228,13 +240,30 @@ pub proof fn a_wide_range_changes_nothing(
   } by {
     cases column
     marks.joined_stay_between(runs, range.from, range.to)
+    nothing_is_trimmed(joined(pieces_in(runs)), range)
+    nothing_is_trimmed(joined(without_marks(pieces_in(runs))), range)
   }
+}
+
+proof fn nothing_is_trimmed(pieces: [Span], range: DepthRange) {
+  require every piece in pieces { range.from <= piece.from and piece.to <= range.to }
+  claim counted(pieces, range) == counted(pieces, DepthRange {})
+  claim every part in counted(pieces, range) { range.from <= part.from and part.to <= range.to }
+
+  if pieces.size > 0 { nothing_is_trimmed(pieces[..pieces.size - 1], range) }
+}
+
+proof fn counted_add_up(pieces: [Span], range: DepthRange) {
+  claim sound_between(counted(pieces, range), range.from, range.to) == sound_core_in(pieces, range)
+
+  if pieces.size > 0 { counted_add_up(pieces[..pieces.size - 1], range) }
 }
 
 proof fn runs_add_up(logged: [LoggedRun], runs: [Run], intervals: [Interval], range: DepthRange) {
   require runs.map(run => run.span) == logged.map(run => run.span)
-  require runs.flat_map(run => run.pieces) == joined(pieces_in(logged))
-  require runs.flat_map(run => run.unmarked_pieces) == joined(without_marks(pieces_in(logged)))
+  require runs.flat_map(run => run.pieces) == counted(joined(pieces_in(logged)), range)
+  require runs.flat_map(run => run.unmarked_pieces)
+    == counted(joined(without_marks(pieces_in(logged))), range)
   claim every domain: DomainId, column: Column {
     runs.sum(run => owed_by_run(domain, column, run, intervals, range))
       == owed_by_hole(domain, column, logged, intervals, range)

@@ -19,7 +19,7 @@ test "the totals are the same however the workers take turns" {
   simulate(only: [], () => {
     expect tally_rows(intervals, pieces) == [(550, 1700, 3), (200, 2300, 3)]
     expect tally_rows(intervals, pieces, DepthRange { from: 100, to: 800 })
-      == [(300, 1100, 3), (200, 1000, 2)]
+      == [(200, 1100, 3), (200, 1000, 2)]
   })
 }
 

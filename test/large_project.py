@@ -36,10 +36,11 @@ def write_hole(hole, domains, log):
         for a, b in cuts(top, bottom, 10, 300):
             log.write(f"{hole},{top},{bottom},{a},{b}\n")
             if b - a >= 100:
-                _, _, rock = intervals[bisect.bisect_right(tops, (a + b) / 2) - 1]
                 for (start, end), by_rock in sums.items():
-                    if start <= (a + b) / 2 < end:
-                        by_rock[rock]["sound"] += b - a
+                    upper, lower = max(a, start), min(b, end)
+                    if upper < lower:
+                        _, _, rock = intervals[bisect.bisect_right(tops, (upper + lower) / 2) - 1]
+                        by_rock[rock]["sound"] += lower - upper
         crossed = [(a, b, rock) for a, b, rock in intervals if a < bottom and top < b]
         for (start, end), by_rock in sums.items():
             total = {}
