@@ -442,6 +442,42 @@ test "a range has to end below its start" with scenarios {
   })
 }
 
+test "a second range doesn't silently replace the first" with scenarios {
+  with_example(() => {
+    options = each(
+      "--from 0 --to 1000 --from 2000 --to 3000",
+      "--from 0 --to 3000 --from 2000",
+      "--from abc --from 5",
+    )
+
+    expect run_command("{options} domains pieces")
+      == refusal(2, "--from was given twice (see --help)")
+  })
+}
+
+// The ways to write an option, each of which only needs its value after it.
+fn spellings(option: Str) -> List<Text> {
+  long: List<Text> = ["{option} ", "{option}="]
+  if option == "--workers" { long + ["-w ", "-w"] } else { long }
+}
+
+test "an option with a value can't be given twice, in any spelling" with scenarios {
+  with_example(() => {
+    option = each("--from", "--to", "--workers")
+    (first, second) = (each(spellings(option)), each(spellings(option)))
+    expect run_command("{first}2 domains pieces {second}{each(2, 3)}")
+      == refusal(2, "{option} was given twice (see --help)")
+  })
+}
+
+test "--unmarked may be given twice, since no value is lost" with scenarios {
+  with_example(() => {
+    expect run_command("--unmarked --unmarked domains pieces") == CommandResult {
+      stdout: unmarked_header + "fault,12.5,200,1600,3,12.5\ngranite,86.9,2520,2900,3,86.9\n",
+    }
+  })
+}
+
 test "the help lists both ends of the range" with scenarios {
   with_example(() => {
     expect run_command("--help").stdout.contains(each("--from MM", "--to MM"))
