@@ -15,7 +15,8 @@ crosses a domain boundary is split there, and each piece goes to the domain that
     rqd [--workers N] [--unmarked] [--from MM] [--to MM] DOMAINS LOG...
 
 The files are UTF-8 CSV with a header, and depths are whole millimetres. Rows and columns may come
-in any order, and other columns are ignored. There's a worker for each core, or at most N.
+in any order, and other columns are ignored. There's a worker for each core, or at most N. Giving
+`--workers`, `--from` or `--to` twice is a wrong command line, even with the same value.
 
 - **DOMAINS** has a row for each interval: `hole,from_mm,to_mm,domain`. A name is the same domain in
   every hole.

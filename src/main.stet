@@ -115,7 +115,7 @@ fn main() -> u8 {
   claim after io.with_stdout(_) returned _ { report.Unlogged.note called }
   claim after report.Unlogged.note(_) returned some(line) { print_note(line) called }
 
-  options = cli.read<Options>("rqd") catch e { return cli.report(e) }
+  options = cli.read<Options>("rqd", reject_repeats: true) catch e { return cli.report(e) }
   tallied = tally_files(options) catch e {
     return match e {
       Mistake(mistake) => io.report(1, "rqd: {system.unquoted_line(mistake.message)}")
