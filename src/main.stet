@@ -4,6 +4,7 @@ import cli
 import cores
 import io
 import system
+import unix { Stderr }
 import ./domains
 import ./logs
 import ./report
@@ -114,6 +115,16 @@ fn main() -> u8 {
 
   claim after io.with_stdout(_) returned _ { report.Unlogged.note called }
   claim after report.Unlogged.note(_) returned some(line) { print_note(line) called }
+
+  claim after report.excess_notes(_) returned notes {
+    every note in notes { print_note(note) called }
+  }
+
+  // Exit code 0 means that the output and every note were written. A log line can be lost
+  // unnoticed, so only a refusal may use one.
+  claim if result == 0 { io.with_stdout returned _ }
+  claim if result == 0 { every Stderr.write(_) returned outcome { outcome is :done } }
+  claim never uses Log except [io.report, cli.report, Stderr.write]
 
   options = cli.read<Options>("rqd", reject_repeats: true) catch e { return cli.report(e) }
   tallied = tally_files(options) catch e {
