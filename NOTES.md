@@ -34,6 +34,7 @@ None.
     to its `total_mm` for the range that they make together. Their sound pieces add up too, but only
     over all the domains together.
 13. A range that takes in all the core gives the same answers as no range.
+14. Exit code 0 means that the grades and every note were written.
 
 ## Other rules
 
@@ -60,7 +61,9 @@ None.
 - When grades are printed, the holes that have intervals and no row in any log are named in one line
   on standard error, after any other notes. A row with no piece counts as a log. The range makes no
   difference to that line, so a hole that's only logged outside it isn't named.
-- That line puts no quotes around a name, even one that holds a comma.
+- If a note can't be written, the later ones are still tried. The exit code is 3 even if that's
+  because standard error's reader has gone. A refusal keeps its 1 or 2 if its message is lost.
+- The line on holes with no log puts no quotes around a name, even one that holds a comma.
 - Rows with the same hole and run depths are one run, so repeating a run adds no length. A repeated
   piece is refused as an overlap.
 - A depth may be written as 500.0, so metres such as 3.00 are read as 3 mm. 3.000 is refused.

@@ -114,7 +114,8 @@ them can still be left off with nothing said.
 
 The exit code is 1 for a mistake in the input, such as a bad name or mark, an overlap, a piece
 outside its run or core in no domain. It's 2 for a wrong command line or a file that can't be read,
-and 3 if the output can't be written, or 141 if its reader has gone.
+and 3 if the grades or the help can't be written, or 141 if their reader has gone. It's also 3 if a
+note can't be written, though the grades are still printed. So 0 means that nothing was lost.
 
 The time grows in step with the number of rows, unless a single run crosses tens of thousands of
 different domains. One that crosses 100,000 takes a few seconds.
@@ -122,8 +123,8 @@ different domains. One that crosses 100,000 takes a few seconds.
 ## What's proved, and what's tested
 
 The proofs cover the work between reading the input and printing the results, and take each hole by
-itself. Reading, printing and combining the workers' updates are only tested. The proofs don't rule
-out a crash.
+itself. They also cover when the exit code is 0. Otherwise reading, printing and combining the
+workers' updates are only tested. The proofs don't rule out a crash.
 
 Proved, for every input:
 
@@ -159,6 +160,8 @@ Proved, for every input:
 - A domain's sound length never exceeds its total length. Sound core is left out for that reason
   only if the whole domain is already 100% sound.
 - A grade is sound length over total length, to the nearest tenth, and is from 0 to 100 percent.
+- The exit code is only 0 if the output was written and no write of a note failed. No note is
+  skipped, and none is tried before the grades are out.
 
 Checked at run time, where a failure would end the command with 101 and no grades:
 
@@ -186,6 +189,7 @@ Only tested:
   character is tried inside a name, against Unicode's lists.
 - The wording of the line on holes with no log, and that it comes last. It's compared with the model
   for 1, 2 and 4 workers, and a script has 100,000 holes named with real threads.
+- That a lost note, or lost help, gives exit code 3. A script tries full disks and closed streams.
 - A project is refused only if one of its files or holes is.
 - The time for long holes and long runs. A script times the same pieces in projects of many shapes.
 - Passing on what was read from each file, and printing every domain with its own name and numbers.

@@ -100,33 +100,46 @@ fn tally_files(options: Options) -> Tallied {
   }
 }
 
-fn print_note(note: Str) { Log.line("rqd: {system.unquoted_line(note)}") }
+// Returns whether the note was written.
+fn print_note(note: Str) -> Bool {
+  claim result == Stderr.write returned :done
 
-fn main() -> u8 {
+  Stderr.write("rqd: {system.unquoted_line(note)}\n") is :done
+}
+
+// Returns the exit code.
+fn print_output(text: Str) -> u8 {
+  claim result == if io.with_stdout returned _ { 0 } else { 3 }
+
+  io.with_stdout(add => add(text)) catch e {
+    return io.report(3, "rqd: the output is incomplete: {e}")
+  }
+
+  0
+}
+
+// Prints the grades and then the notes, and returns the exit code.
+fn grade(options: Options) -> u8 {
   // No grades are printed unless the whole project was read and tallied.
   claim before io.with_stdout(_) { tally_files returned _ }
-  claim never uses Stdout except [io.with_stdout, cli.read, cli.report]
   claim before report.grades(given, _) { last tally_files returned all and all.domains == given }
 
-  // Whenever they are, the holes with no log are pointed out.
+  // Whenever they are, the holes with no log are pointed out, and no other note is skipped.
   claim before report.Unlogged.note(given) {
     last tally_files returned all and all.unlogged == given
   }
 
   claim after io.with_stdout(_) returned _ { report.Unlogged.note called }
   claim after report.Unlogged.note(_) returned some(line) { print_note(line) called }
-
+  claim before report.excess_notes(given) { last tally_files returned all and all.domains == given }
+  claim after io.with_stdout(_) returned _ { report.excess_notes called }
   claim after report.excess_notes(_) returned notes {
     every note in notes { print_note(note) called }
   }
 
-  // Exit code 0 means that the output and every note were written. A log line can be lost
-  // unnoticed, so only a refusal may use one.
-  claim if result == 0 { io.with_stdout returned _ }
-  claim if result == 0 { every Stderr.write(_) returned outcome { outcome is :done } }
-  claim never uses Log except [io.report, cli.report, Stderr.write]
+  // A note that can't be written never costs the grades.
+  claim before print_note(_) { io.with_stdout returned _ }
 
-  options = cli.read<Options>("rqd", reject_repeats: true) catch e { return cli.report(e) }
   tallied = tally_files(options) catch e {
     return match e {
       Mistake(mistake) => io.report(1, "rqd: {system.unquoted_line(mistake.message)}")
@@ -134,12 +147,34 @@ fn main() -> u8 {
     }
   }
 
-  io.with_stdout(add => add(report.grades(tallied.domains, options.unmarked))) catch e {
-    return io.report(3, "rqd: the output is incomplete: {e}")
+  var exit_code = print_output(report.grades(tallied.domains, options.unmarked))
+  if exit_code != 0 { return exit_code }
+
+  for note in report.excess_notes(tallied.domains) {
+    if not print_note(note) { exit_code = 3 }
   }
 
-  for note in report.excess_notes(tallied.domains) { print_note(note) }
-  if tallied.unlogged.note() is some(note) { print_note(note) }
+  if tallied.unlogged.note() is some(note) and not print_note(note) { exit_code = 3 }
 
-  0
+  exit_code
+}
+
+fn main() -> u8 {
+  claim never uses Stdout except [io.with_stdout, cli.read, cli.report]
+
+  // Exit code 0 means that the output and every note were written. A log line can be lost
+  // unnoticed, so only a refusal may use one.
+  claim if result == 0 { io.with_stdout returned _ }
+  claim if result == 0 {
+    every Stderr.write(_) returned outcome { outcome is :done }
+  }
+
+  claim never uses Log except [io.report, cli.report, Stderr.write]
+
+  options = cli.read<Options>("rqd", reject_repeats: true, prints_help: false) catch e {
+    if e.reason is not :help { return cli.report(e) }
+    return print_output(e.help.map(line => "{line}\n").join(""))
+  }
+
+  grade(options)
 }
