@@ -610,6 +610,34 @@ test "a mistake in the input exits with 1, and prints no grades" with scenarios 
   })
 }
 
+// The first row has this remark, and the last has one that's properly quoted.
+fn log_with_remark(remark: Str) -> Text {
+  log_header.trim()
+    + ",remarks\nA,0,1000,0,500,{remark}\nA,1000,2000,1000,1500,\n"
+    + "A,2000,3000,2000,2500,\"broken, wet\"\n"
+}
+
+test "a quote that isn't closed is blamed on its own row" with scenarios {
+  with_example(() => {
+    write_file("domains", domains_header + "A,0,3000,granite\n")
+    write_file("log", log_with_remark("\"clay seam"))
+    expect run_command("domains log") == refusal(
+      1,
+      "log: in the row that starts on line 2, there's text after a cell's closing quote, on line 4 "
+        + "(a quote inside a quoted cell has to be doubled)",
+    )
+  })
+}
+
+test "a properly quoted cell may span lines" with scenarios {
+  with_example(() => {
+    write_file("domains", domains_header + "A,0,3000,granite\n")
+    write_file("log", log_with_remark("\"clay seam,\n2\"\" thick\""))
+    expect run_command("domains log")
+      == CommandResult { stdout: grades_header + "granite,50.0,1500,3000,3\n" }
+  })
+}
+
 test "a wrong command line or a missing file exits with 2" with scenarios {
   with_example(() => {
     expect run_command("domains pieces x") == refusal(2, "\"x\": no such file or folder")
