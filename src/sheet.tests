@@ -1,3 +1,6 @@
+import ./domains
+import ./logs
+
 // Default_Ignorable_Code_Point, from Unicode's DerivedCoreProperties.txt.
 fn is_ignorable(code: Int) -> Bool {
   code is 0xad | 0x34f | 0x61c | 0x115f | 0x1160 | 0x17b4 | 0x17b5 | 0x180b..=0x180f
@@ -13,4 +16,69 @@ test "every character inside a name is judged as Unicode's own lists say" {
       unicode.category(c) is :control | :space_separator | :line_separator | :paragraph_separator
     expect (Name.read("a{c}b") is none) == ((is_odd and c != ' ') or is_ignorable(code))
   }
+}
+
+table FileKind | header: Str                 | row: Str {
+  domains_file | "hole,from_mm,to_mm,domain" | "A,0,5,tuff"
+  log          | "hole,run_from_mm,run_to_mm,piece_from_mm,piece_to_mm" | "A,0,5,,"
+}
+
+// A cell that's written properly.
+table Remark      | cell: Str {
+  plain           | "clay"
+  quoted          | "\"broken, wet\""
+  doubled_quote   | "\"2\"\" thick\""
+  two_lines       | "\"clay\nseam\""
+  with_blank_line | "\"clay\r\n\r\nseam\""
+  with_cr         | "\"clay\rseam\""
+}
+
+// A cell whose quotes or line endings are wrong.
+table Slip                      | cell: Str {
+  unclosed                      | "\"clay"
+  unopened                      | "clay\""
+  text_after_quote              | "\"clay\" seam"
+  text_after_quote_on_next_line | "\"clay\nseam\" wet"
+  lone_cr                       | "clay\rseam"
+}
+
+type BlankLines = Int where 0 <= it <= 2
+
+// A row ends with two remarks. In the header they're headings, of columns that are ignored.
+data Written { blank_lines_above: BlankLines, first: Remark, second: Remark, ends_in_cr_lf: Bool }
+type WrittenRows = List<Written> where 1 <= it.size <= 6
+
+test "a slip in quotes or line endings is reported by the line on which its row starts" (
+  kind: FileKind,
+  has_byte_order_mark: Bool,
+  rows: WrittenRows,
+  slip: Slip,
+  position: u8,
+) {
+  var text = if has_byte_order_mark { "\u{feff}" } else { "" }, start = 0
+  for at, row in rows {
+    ending = if row.ends_in_cr_lf { "\r\n" } else { "\n" }
+    text.add(ending.repeat(row.blank_lines_above))
+    has_slip = at == position % rows.size
+    if has_slip { start = text.count("\n") + 1 }
+
+    // Two headings can't be the same.
+    second = if has_slip { slip.cell } else if at == 0 { "remarks" } else { row.second.cell }
+    text.add("{if at == 0 { kind.header } else { kind.row }},{row.first.cell},{second}{ending}")
+  }
+
+  message = {
+    match kind {
+      :domains_file => _ = domains.parse(text)
+      :log => _ = logs.parse(text)
+    }
+
+    "it's accepted"
+  } catch e {
+    e.message
+  }
+
+  // It may go on to give a later line too.
+  (_, after) = message.cut_text("on line ")
+  expect after?.split_in(ascii_set(", ")).first() == "{start}"
 }
