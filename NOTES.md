@@ -73,7 +73,8 @@ None.
   all of Unicode's spaces, such as the no-break space.
 - A name is only searched for hidden characters once those spaces are dropped. The message gives the
   first one's code, and never the character. Ignored columns may hold anything.
-- A message about a row gives the line on which that row starts.
+- A message about a row, or the header, gives the line on which it starts. If a bad quote or line
+  ending only shows on a later line, the message goes on to give that line too.
 - Half a tenth of a percent is rounded up.
 - A domain's name that a spreadsheet would run as a formula is printed with `'` before it.
 - Only one mistake is reported in each attempt. If several logs are bad or can't be read, which one

@@ -185,6 +185,8 @@ Only tested:
 - Reading the files' rows, and refusing a bad row or intervals that overlap. Slips are made in the
   generated projects, and the command has to refuse just those in which the model finds a mistake,
   with a message that's true.
+- A message about a row's quotes or line endings gives the line on which that row starts. Slips are
+  made anywhere in generated files of both kinds.
 - A bad name in a row refuses its file, with a message that gives the first hidden character. Every
   character is tried inside a name, against Unicode's lists.
 - The wording of the line on holes with no log, and that it comes last. It's compared with the model

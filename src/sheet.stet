@@ -68,6 +68,20 @@ fn explain(error: csv.RecordError, reader: csv.Reader) -> Text {
   "{error}"
 }
 
+// Says why the row that starts on this line isn't CSV. The error's own line is where reading
+// stopped, which may be in a good row far below a quote that wasn't closed.
+fn malformed(error: csv.ParseError, row_line: Int) -> Mistake {
+  if error.line == row_line { return Mistake { message: "{error}" } }
+  Mistake { message: "in the row that starts on line {row_line}, {error}" }
+}
+
+// Returns the line on which the header starts, even if it's malformed. Blank lines may be above it.
+fn header_line(text: Str) -> Int {
+  var reader = csv.reader(text, ',')
+  _ = reader.next() catch _ { false }
+  reader.line
+}
+
 // Calls `handle` with each row that isn't blank. A mistake that it finds is given the row's line.
 // The file may leave out the `optional` columns. `handle` gets those cells from the reader, since
 // decoding a Row that lacks a column is slow.
@@ -76,7 +90,7 @@ pub fn each_row<Row: csv.Csv + Owned>(
   optional: [Str],
   handle: fn(Row, csv.Reader) fails Mistake,
 ) {
-  var reader = csv.named_reader(text, ',') catch e { fail Mistake { message: "{e}" } }
+  var reader = csv.named_reader(text, ',') catch e { fail malformed(e, header_line(text)) }
   reader.rename_columns(name => unicode.trim(name)) catch e { fail Mistake { message: "{e}" } }
 
   // Decoding would only miss a column once there's a row, so an empty file would pass.
@@ -91,7 +105,7 @@ pub fn each_row<Row: csv.Csv + Owned>(
     }
   }
 
-  while reader.next() catch e { fail Mistake { message: "{e}" } } {
+  while reader.next() catch e { fail malformed(e, reader.line) } {
     if reader.row.all(cell => unicode.trim(cell).is_empty()) { continue }
     row = reader.decode<Row>(csv.RecordOptions { trim_cells: true }) catch e {
       fail Mistake { message: explain(e, reader) }
