@@ -478,6 +478,13 @@ test "--unmarked may be given twice, since no value is lost" with scenarios {
   })
 }
 
+test "a forgotten number is pointed out, even if that leaves too few files" with scenarios {
+  with_example(() => {
+    expect run_command("--to domains pieces")
+      == refusal(2, "--to must be a whole number, 0 or more (see --help)")
+  })
+}
+
 test "the help lists both ends of the range" with scenarios {
   with_example(() => {
     expect run_command("--help").stdout.contains(each("--from MM", "--to MM"))
