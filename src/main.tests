@@ -485,6 +485,37 @@ test "a forgotten number is pointed out, even if that leaves too few files" with
   })
 }
 
+// Returns a command line on which the option `name` is typed somewhere among the files. It may
+// start with all the other options.
+fn among_files(typed: Str, name: Str, file_count: Int) -> Text {
+  var words: List<Text> = ["domains", "pieces", "pieces"]
+  words.truncate(file_count)
+  words.insert(each(0..=file_count), typed)
+  others = ["--unmarked ", "--from 1 ", "--to 9 ", "--workers 2 "].filter(
+    other => not other.starts_with(name)
+  )
+  each("", others.join("")) + words.join(" ")
+}
+
+test "an option with no number is named, wherever it is and however many files there are"
+    with scenarios {
+  with_example(() => {
+    (typed, name) =
+      each(("--from", "--from"), ("--to", "--to"), ("--workers", "--workers"), ("-w", "--workers"))
+    outcome = run_command(among_files(typed, name, each(0..=3)))
+    expect outcome.exit_code == 2 and outcome.stdout == ""
+    expect outcome.stderr.starts_with("rqd: {name} ")
+  })
+}
+
+test "an option that has its number isn't blamed for a missing file" with scenarios {
+  with_example(() => {
+    (name, number) = (each("--from", "--to", "--workers"), each("0", "5"))
+    expect run_command(among_files("{name} {number}", name, each(0, 1)))
+      == refusal(2, "too few arguments for DOMAINS LOG...: expected at least 2 (see --help)")
+  })
+}
+
 test "the help lists both ends of the range" with scenarios {
   with_example(() => {
     expect run_command("--help").stdout.contains(each("--from MM", "--to MM"))
