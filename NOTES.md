@@ -53,6 +53,8 @@ None.
   out.
 - `--from` and `--to` take only digits, so 500.0 and +500 are refused there. They may be deeper than
   any depth that a file can give, up to the 5,000 digits that Stet reads.
+- If an option that needs a number is followed by anything else, such as a file's name, the message
+  names that option, even if there are too few files as well.
 - `--unmarked` may be given twice, since it has no value to lose.
 - A run may cross several boundaries. If it meets one domain twice, those stretches are one part.
 - Lost core inside a run counts toward total length. Depths between runs don't count at all.

@@ -179,6 +179,7 @@ Only tested:
   compares `unmarked_percent` with a run on the same logs without their marks.
 - Reading `--from` and `--to`, and refusing a wrong one. What's printed for a range is compared with
   the model for 1, 2 and 4 workers, and on the 500 holes for three ranges that meet.
+- Refusing an option that's given twice, and naming one whose number was forgotten.
 - Reading the marks, and refusing a bad word, a word with no piece or a heading with capitals.
 - Holes really get as many workers as were asked for, up to the number of cores. A script counts the
   program's threads.

@@ -38,6 +38,23 @@ Options is cli.Cli {
   to as "--to MM"
 }
 
+// The same command line, which only has to have a number after each option that takes one.
+data BareOptions { files: List<Text>, workers: Int?, unmarked: Bool, from: big.Nat?, to: big.Nat? }
+
+BareOptions is cli.Cli { files as "FILE", workers as "-w --workers" }
+
+fn read_options() -> Options {
+  cli.read<Options>("rqd", reject_repeats: true, prints_help: false) catch e {
+    // An option whose number was forgotten takes a file's name, and the files are counted before
+    // any number is read. So if there's such an option, fail with that mistake instead.
+    if e.reason is :too_few {
+      _ = cli.parse<BareOptions>("rqd", Env.args().map(word => word[..]))
+    }
+
+    fail e
+  }
+}
+
 fn Options.range(self) -> DepthRange {
   // Any millimetre that a file can describe is in the range just if the command line asks for it.
   claim every depth in 0..Int.max_value() {
@@ -171,7 +188,7 @@ fn main() -> u8 {
 
   claim never uses Log except [io.report, cli.report, Stderr.write]
 
-  options = cli.read<Options>("rqd", reject_repeats: true, prints_help: false) catch e {
+  options = read_options() catch e {
     if e.reason is not :help { return cli.report(e) }
     return print_output(e.help.map(line => "{line}\n").join(""))
   }
