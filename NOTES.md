@@ -68,7 +68,7 @@ None.
 - The line on holes with no log puts no quotes around a name, even one that holds a comma.
 - Rows with the same hole and run depths are one run, so repeating a run adds no length. A repeated
   piece is refused as an overlap.
-- A depth may be written as 500.0, so metres such as 3.00 are read as 3 mm. 3.000 is refused.
+- A depth may be written as 500.0 or 500.00, but 3.000 is refused.
 - A depth can't be negative, and a run, a piece or an interval has to end below its start.
 - A file that has two columns with the same name is refused, even if neither is needed.
 - Names are compared exactly, case included, once the spaces around them are dropped. That covers
@@ -78,7 +78,6 @@ None.
 - A message about a row, or the header, gives the line on which it starts. If a bad quote or line
   ending only shows on a later line, the message goes on to give that line too.
 - Half a tenth of a percent is rounded up.
-- A domain's name that a spreadsheet would run as a formula is printed with `'` before it.
 - Only one mistake is reported in each attempt. If several logs are bad or can't be read, which one
   is reported, and so whether the exit code is 1 or 2, can depend on the workers.
 - Totals that would pass 2^63 - 1 mm in the range are refused. If a domain's sound pieces would only

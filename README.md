@@ -120,6 +120,16 @@ note can't be written, though the grades are still printed. So 0 means that noth
 The time grows in step with the number of rows, unless a single run crosses tens of thousands of
 different domains. One that crosses 100,000 takes a few seconds.
 
+## Limits
+
+- A boundary doesn't divide a piece, so a long piece can misgrade the domains at a boundary,
+  especially a thin one.
+- A log that's cut short, or whose stray quotes pair up, can still be read as good.
+- Round metres such as 3.00 are read as millimetres.
+- Names that differ only in how many spaces are inside them are separate.
+- A `'` is printed before a domain's name that a spreadsheet would run as a formula. It can also go
+  inside a name, as in `shale;'-wet`.
+
 ## What's proved, and what's tested
 
 The proofs cover the work between reading the input and printing the results, and take each hole by
