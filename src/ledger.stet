@@ -47,6 +47,8 @@ pub fn record(parts: Map<DomainId, Part>) {
     Ledger.set.calls.map(call => call.args.domain) == parts.keys()
   }
 
+  claim before Ledger.set(domain, _) { parts.keys().any(each => each == domain) }
+
   // Each domain gains just its own part.
   claim if succeeds {
     every domain: DomainId, column: Column { gain(domain, column) == share(parts, domain, column) }
@@ -110,6 +112,7 @@ fn add(parts: Map<DomainId, Part>) {
         == parts.values().sum(each => column.in_part(each))
     }
 
+    // Without this, the search for the invariant on each domain's gain can run out of time.
     prove every domain: DomainId, column: Column {
       to_write(updates[at..], domain, column)
         == to_write(updates[at + 1..], domain, column)

@@ -118,10 +118,22 @@ fn tally_files(options: Options) -> Tallied {
 }
 
 // Returns whether the note was written.
-fn print_note(note: Str) -> Bool {
-  claim result == Stderr.write returned :done
+fn print_note(note: Str) -> Bool { Stderr.write("rqd: {system.unquoted_line(note)}\n") is :done }
 
-  Stderr.write("rqd: {system.unquoted_line(note)}\n") is :done
+// Tries every note, and returns whether they were all written.
+fn print_notes(notes: [Text]) -> Bool {
+  claim every note in notes { print_note(note) called }
+  claim Stderr.write.calls.size == notes.size
+  claim result == every Stderr.write(_) returned outcome { outcome is :done }
+
+  var has_lost_one = false
+  for note in notes {
+    invariant has_lost_one != every Stderr.write(_) returned outcome { outcome is :done }
+
+    if not print_note(note) { has_lost_one = true }
+  }
+
+  not has_lost_one
 }
 
 // Returns the exit code.
@@ -146,16 +158,16 @@ fn grade(options: Options) -> u8 {
     last tally_files returned all and all.unlogged == given
   }
 
-  claim after io.with_stdout(_) returned _ { report.Unlogged.note called }
-  claim after report.Unlogged.note(_) returned some(line) { print_note(line) called }
   claim before report.excess_notes(given) { last tally_files returned all and all.domains == given }
-  claim after io.with_stdout(_) returned _ { report.excess_notes called }
-  claim after report.excess_notes(_) returned notes {
-    every note in notes { print_note(note) called }
+  claim after io.with_stdout(_) returned _ { print_notes called }
+  claim before print_notes(given) {
+    last report.excess_notes returned excess
+      and last report.Unlogged.note returned unlogged
+      and given == if unlogged is some(line) { excess + [line] } else { excess }
   }
 
   // A note that can't be written never costs the grades.
-  claim before print_note(_) { io.with_stdout returned _ }
+  claim before print_notes(_) { io.with_stdout returned _ }
 
   tallied = tally_files(options) catch e {
     return match e {
@@ -164,16 +176,12 @@ fn grade(options: Options) -> u8 {
     }
   }
 
-  var exit_code = print_output(report.grades(tallied.domains, options.unmarked))
+  exit_code = print_output(report.grades(tallied.domains, options.unmarked))
   if exit_code != 0 { return exit_code }
 
-  for note in report.excess_notes(tallied.domains) {
-    if not print_note(note) { exit_code = 3 }
-  }
-
-  if tallied.unlogged.note() is some(note) and not print_note(note) { exit_code = 3 }
-
-  exit_code
+  var notes = report.excess_notes(tallied.domains)
+  if tallied.unlogged.note() is some(note) { notes.push(note) }
+  if print_notes(notes) { 0 } else { 3 }
 }
 
 fn main() -> u8 {

@@ -55,7 +55,9 @@ pub fn Run.split(self, intervals: Intervals, range: DepthRange) -> Map<DomainId,
   }
 
   claim if succeeds {
-    every _, part in result { part.length > 0 }
+    every domain, part in result {
+      part.length > 0 and intervals.any(each => each.domain == domain)
+    }
   }
 
   // A run is refused if some of it is in no domain, even outside the range, and only then.
@@ -75,7 +77,10 @@ pub fn Run.split(self, intervals: Intervals, range: DepthRange) -> Map<DomainId,
     invariant parts.values().sum(part => part.unmarked_pieces)
       == sound_between(@unmarked_pieces, range.from, min(reached, range.to))
     invariant every domain: DomainId { has_its_share(parts, domain, self, intervals[..at], range) }
-    invariant every _, part in parts { part.length > 0 }
+    invariant every domain, part in parts {
+      part.length > 0 and intervals.any(each => each.domain == domain)
+    }
+
     invariant every done in intervals[..at] {
       done.span.to <= reached or done.span.from >= @span.to or reached == @span.to
     }

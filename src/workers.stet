@@ -142,6 +142,8 @@ fn process_run(hole: Name, run: Run, intervals: Intervals, range: DepthRange) {
     not is_covered(run.span, intervals) or ledger.record failed _
   }
 
+  claim before Ledger.set(domain, _) { intervals.any(each => each.domain == domain) }
+
   // All of a run's parts go to the ledger together, since only one call of it is a single step.
   claim ledger.record.calls.size <= 1
 
