@@ -128,6 +128,7 @@ fn print_notes(notes: [Text]) -> Bool {
 
   var has_lost_one = false
   for note in notes {
+    // A later note that gets through doesn't make up for one that was lost.
     invariant has_lost_one != every Stderr.write(_) returned outcome { outcome is :done }
 
     if not print_note(note) { has_lost_one = true }
