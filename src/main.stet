@@ -186,6 +186,11 @@ fn grade(options: Options) -> u8 {
 }
 
 fn main() -> u8 {
+  // Without a tally, the only output is the help.
+  claim before io.with_stdout(_) {
+    tally_files returned _ or read_options failed cli.Error { reason: :help, .. }
+  }
+
   claim never uses Stdout except [io.with_stdout, cli.read, cli.report]
 
   // Exit code 0 means that the output and every note were written. A log line can be lost
