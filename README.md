@@ -115,7 +115,8 @@ them can still be left off with nothing said.
 The exit code is 1 for a mistake in the input, such as a bad name or mark, an overlap, a piece
 outside its run or core in no domain. It's 2 for a wrong command line or a file that can't be read,
 and 3 if the grades or the help can't be written, or 141 if their reader has gone. It's also 3 if a
-note can't be written, though the grades are still printed. So 0 means that nothing was lost.
+note can't be written, though the grades are still printed. So 0 means that the grades and every
+note were written.
 
 The time grows in step with the number of rows, unless a single run crosses tens of thousands of
 different domains. One that crosses 100,000 takes a few seconds.
@@ -170,8 +171,8 @@ Proved, for every input:
 - A domain's sound length never exceeds its total length. Sound core is left out for that reason
   only if the whole domain is already 100% sound.
 - A grade is sound length over total length, to the nearest tenth, and is from 0 to 100 percent.
-- The exit code is only 0 if the output was written and no write of a note failed. No note is
-  skipped, and none is tried before the grades are out.
+- The exit code is only 0 if the output was written and no write of a note failed. Each note that's
+  worked out is tried, once the grades are out. Working out the notes on domains is only tested.
 
 Checked at run time, where a failure would end the command with 101 and no grades:
 
