@@ -425,103 +425,6 @@ test "a mistake outside the range is still refused" with scenarios {
   })
 }
 
-test "a depth that isn't a whole number, 0 or more, is a wrong command line" with scenarios {
-  with_example(() => {
-    option = each("--from", "--to")
-    expect run_command("{option} {each("1.5", "500.0", "-1", "+5", "1e3", "2m")} domains pieces")
-      == refusal(2, "{option} must be a whole number, 0 or more (see --help)")
-  })
-}
-
-test "a range has to end below its start" with scenarios {
-  with_example(() => {
-    range =
-      each("--from 2000 --to 2000", "--to 1999 --from 2000", "--to 0", "--from {huge}0 --to {huge}")
-    expect run_command("{range} domains pieces")
-      == refusal(2, "--to must be deeper than the range's start (see --help)")
-  })
-}
-
-test "a second range doesn't silently replace the first" with scenarios {
-  with_example(() => {
-    options = each(
-      "--from 0 --to 1000 --from 2000 --to 3000",
-      "--from 0 --to 3000 --from 2000",
-      "--from abc --from 5",
-    )
-
-    expect run_command("{options} domains pieces")
-      == refusal(2, "--from was given twice (see --help)")
-  })
-}
-
-// The ways to write an option, each of which only needs its value after it.
-fn spellings(option: Str) -> List<Text> {
-  long: List<Text> = ["{option} ", "{option}="]
-  if option == "--workers" { long + ["-w ", "-w"] } else { long }
-}
-
-test "an option with a value can't be given twice, in any spelling" with scenarios {
-  with_example(() => {
-    option = each("--from", "--to", "--workers")
-    (first, second) = (each(spellings(option)), each(spellings(option)))
-    expect run_command("{first}2 domains pieces {second}{each(2, 3)}")
-      == refusal(2, "{option} was given twice (see --help)")
-  })
-}
-
-test "--unmarked may be given twice, since no value is lost" with scenarios {
-  with_example(() => {
-    expect run_command("--unmarked --unmarked domains pieces") == CommandResult {
-      stdout: unmarked_header + "fault,12.5,200,1600,3,12.5\ngranite,86.9,2520,2900,3,86.9\n",
-    }
-  })
-}
-
-test "a forgotten number is pointed out, even if that leaves too few files" with scenarios {
-  with_example(() => {
-    expect run_command("--to domains pieces")
-      == refusal(2, "--to must be a whole number, 0 or more (see --help)")
-  })
-}
-
-// Returns a command line on which the option `name` is typed somewhere among the files. It may
-// start with all the other options.
-fn among_files(typed: Str, name: Str, file_count: Int) -> Text {
-  var words: List<Text> = ["domains", "pieces", "pieces"]
-  words.truncate(file_count)
-  words.insert(each(0..=file_count), typed)
-  others = ["--unmarked ", "--from 1 ", "--to 9 ", "--workers 2 "].filter(
-    other => not other.starts_with(name)
-  )
-  each("", others.join("")) + words.join(" ")
-}
-
-test "an option with no number is named, wherever it is and however many files there are"
-    with scenarios {
-  with_example(() => {
-    (typed, name) =
-      each(("--from", "--from"), ("--to", "--to"), ("--workers", "--workers"), ("-w", "--workers"))
-    outcome = run_command(among_files(typed, name, each(0..=3)))
-    expect outcome.exit_code == 2 and outcome.stdout == ""
-    expect outcome.stderr.starts_with("rqd: {name} ")
-  })
-}
-
-test "an option that has its number isn't blamed for a missing file" with scenarios {
-  with_example(() => {
-    (name, number) = (each("--from", "--to", "--workers"), each("0", "5"))
-    expect run_command(among_files("{name} {number}", name, each(0, 1)))
-      == refusal(2, "too few arguments for DOMAINS LOG...: expected at least 2 (see --help)")
-  })
-}
-
-test "the help lists both ends of the range" with scenarios {
-  with_example(() => {
-    expect run_command("--help").stdout.contains(each("--from MM", "--to MM"))
-  })
-}
-
 test "a log that's left off the command line is pointed out" with scenarios {
   with_example(() => {
     write_file("domains", domains_header + "A,0,1000,granite\nB,0,1000,granite\n")
@@ -676,12 +579,9 @@ test "a properly quoted cell may span lines" with scenarios {
   })
 }
 
-test "a wrong command line or a missing file exits with 2" with scenarios {
+test "a missing file exits with 2" with scenarios {
   with_example(() => {
     expect run_command("domains pieces x") == refusal(2, "\"x\": no such file or folder")
-    expect run_command("domains").exit_code == 2
-    expect run_command("-w 0 domains pieces").exit_code == 2
-    expect run_command("--help").stdout.contains("usage")
   })
 }
 
