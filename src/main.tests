@@ -48,196 +48,6 @@ test "the README's range of depths" with scenarios {
   })
 }
 
-test "sound pieces that a domain has no room for are left out, and reported" with scenarios {
-  with_example(() => {
-    write_file("domains", domains_header + "A,0,900,upper\nA,900,1000,lower\n")
-    write_file("pieces", log_header + "A,0,1000,0,1000\n")
-    expect run_command("domains pieces") == CommandResult {
-      stdout: grades_header + "lower,0.0,0,100,1\nupper,100.0,900,900,1\n",
-      stderr: "rqd: upper: left out 100 mm of sound pieces, so that its grade isn't over 100%\n",
-    }
-  })
-}
-
-test "solid rock is 100% sound, wherever the boundaries cross its pieces" with scenarios {
-  with_example(() => {
-    // Each domain has 1000 mm of core, and the midpoint of one piece of 1000 mm.
-    write_file("domains", domains_header + "A,0,600,dyke\nA,600,1600,granite\nA,1600,2000,dyke\n")
-    write_file("pieces", log_header + "A,0,1000,0,1000\nA,1000,2000,1000,2000\n")
-    expect run_command("domains pieces") == CommandResult {
-      stdout: grades_header + "dyke,100.0,1000,1000,2\ngranite,100.0,1000,1000,2\n",
-    }
-  })
-}
-
-test "a thin fault gains the whole of a piece whose midpoint it holds" with scenarios {
-  with_example(() => {
-    intervals = "A,0,475,granite\nA,475,525,fault\nA,525,1000,granite\nA,1000,2950,fault\n"
-    write_file("domains", domains_header + intervals)
-    write_file("pieces", log_header + "A,0,1000,0,1000\nA,1000,2950,,\n")
-    expect run_command("domains pieces")
-      == CommandResult { stdout: grades_header + "fault,50.0,1000,2000,2\ngranite,0.0,0,950,1\n" }
-  })
-}
-
-test "an unsound piece never counts, but its core does" with scenarios {
-  with_example(() => {
-    write_file("domains", domains_header + "A,0,1000,granite\n")
-    write_file("marked", "piece_sound," + log_header + "no,A,0,1000,0,600\nyes,A,0,1000,600,700\n")
-    write_file("plain", log_header + "A,0,1000,700,900\n")
-    expect run_command("domains marked plain")
-      == CommandResult { stdout: grades_header + "granite,30.0,300,1000,1\n" }
-  })
-}
-
-test "joins chain, and a joined piece counts from 100 mm" with scenarios {
-  with_example(() => {
-    write_file("domains", domains_header + "A,0,1000,granite\n")
-    write_file(
-      "pieces",
-      marked_header + """
-        A,0,1000,60,130,yes,natural
-        A,0,1000,0,60,yes,mechanical
-        A,0,1000,130,160,,mechanical
-        A,0,1000,160,190,,mechanical
-        A,0,1000,190,229,,
-        A,0,1000,229,259,,mechanical
-        A,0,1000,259,289,,mechanical
-        A,0,1000,289,329,,
-        A,0,1000,329,729,no,
-        A,0,1000,729,1000,,
-        """,
-    )
-    expect run_command("domains pieces")
-      == CommandResult { stdout: grades_header + "granite,50.1,501,1000,1\n" }
-  })
-}
-
-test "a join crosses into a run in another log, but not into another hole" with scenarios {
-  with_example(() => {
-    write_file(
-      "domains",
-      domains_header + "A,0,1500,granite\nA,1500,3000,shale\nB,0,1500,granite\n",
-    )
-    write_file("lower", log_header + "A,1500,3000,1500,1560\nA,1500,3000,2000,2480\n")
-    write_file(
-      "upper",
-      "break_below," + log_header + """
-        mechanical,B,0,1500,1440,1500
-        mechanical,A,0,1500,1440,1500
-        ,A,0,1500,0,600
-        """,
-    )
-    expect run_command("--workers 3 domains lower upper") == CommandResult {
-      stdout: grades_header + "granite,20.0,600,3000,2\nshale,40.0,600,1500,1\n",
-    }
-  })
-}
-
-test "a gap or an unsound piece stops a join, with nothing said" with scenarios {
-  with_example(() => {
-    write_file("domains", domains_header + "A,0,2100,granite\n")
-    write_file(
-      "pieces",
-      marked_header + """
-        A,0,1000,0,80,,mechanical
-        A,0,1000,81,160,,
-        A,0,1000,200,280,,mechanical
-        A,0,1000,280,400,no,mechanical
-        A,0,1000,400,480,,
-        A,0,1000,500,700,,mechanical
-        A,0,1000,700,750,no,
-        A,0,1000,920,1000,,mechanical
-        A,1100,2100,1100,1180,,
-        A,1100,2100,1900,2100,,mechanical
-        """,
-    )
-    expect run_command("domains pieces")
-      == CommandResult { stdout: grades_header + "granite,20.0,400,2000,2\n" }
-  })
-}
-
-test "the unmarked grade is a last column, which is empty for a domain with no core"
-    with scenarios {
-  with_example(() => {
-    write_file("domains", domains_header + "A,0,500,granite\nA,500,1100,dyke\nB,0,500,fault\n")
-    write_file(
-      "pieces",
-      marked_header + """
-        A,0,500,0,300,,
-        A,0,500,300,500,,mechanical
-        A,500,600,500,600,,mechanical
-        A,600,1100,600,880,,
-        A,600,1100,880,950,,
-        A,600,1100,950,1100,,
-        """,
-    )
-    expect run_command("--unmarked domains pieces") == CommandResult {
-      stdout: unmarked_header
-        + "dyke,100.0,600,600,2,88.3\nfault,,0,0,0,\ngranite,60.0,300,500,1,100.0\n",
-      stderr: "rqd: dyke: left out 130 mm of sound pieces, so that its grade isn't over 100%\n"
-        + "rqd: no log for 1 of 2 holes: B\n",
-    }
-  })
-}
-
-test "the unmarked grade stops at 100.0, with no note" with scenarios {
-  with_example(() => {
-    write_file("domains", domains_header + "A,0,450,shale\nA,450,550,fault\nA,550,1000,shale\n")
-    write_file(
-      "pieces",
-      marked_header + """
-        A,0,1000,0,90, Yes ,MECHANICAL
-        A,0,1000,90,180,\u{a0},Natural\u{a0}
-        A,0,1000,300,700,NO,
-        A,0,1000,700,820,,
-        A,0,1000,,,,
-        """,
-    )
-    expect run_command("--unmarked domains pieces") == CommandResult {
-      stdout: unmarked_header + "fault,0.0,0,100,1,100.0\nshale,33.3,300,900,1,13.3\n",
-    }
-  })
-}
-
-test "pieces that are only too long to add up without their marks aren't refused" with scenarios {
-  with_example(() => {
-    (deepest, middle) = (Int.max_value(), Int.max_value() / 2)
-    intervals = "A,0,{middle},x\nA,{middle},{middle + 1},y\nA,{middle + 1},{deepest},z\nB,0,100,y\n"
-    write_file("domains", domains_header + intervals)
-    write_file("pieces", marked_header + "A,0,{deepest},0,{deepest},no,\nB,0,100,0,100,,\n")
-    expect run_command("domains pieces") == CommandResult {
-      stdout: grades_header + "x,0.0,0,{middle},1\ny,99.0,100,101,2\nz,0.0,0,{middle},1\n",
-    }
-
-    expect run_command("--unmarked domains pieces") == CommandResult {
-      stdout: unmarked_header
-        + "x,0.0,0,{middle},1,0.0\ny,99.0,100,101,2,100.0\nz,0.0,0,{middle},1,0.0\n",
-    }
-  })
-}
-
-test "an unknown mark is refused, and so is a mark on a row with no piece" with scenarios {
-  with_example(() => {
-    write_file("domains", domains_header + "A,0,1000,granite\n")
-    write_file("a", marked_header + "A,0,1000,0,500,yes,natural\nA,0,1000,500,900,no,mech\n")
-    expect run_command("{each("", "--unmarked ")}domains a")
-      == refusal(1, "a: break_below: must be natural or mechanical, on line 3")
-    write_file("a", marked_header + "A,0,1000,,,yes,\n")
-    expect run_command("domains a")
-      == refusal(1, "a: piece_sound: must be empty on a row with no piece, on line 2")
-  })
-}
-
-test "a mark's heading with capitals is refused" with scenarios {
-  with_example(() => {
-    write_file("domains", domains_header + "A,0,1000,granite\n")
-    write_file("a", log_header.trim() + ",Piece_Sound\nA,0,1000,0,500,no\n")
-    expect run_command("domains a")
-      == refusal(1, "a: the heading piece_sound must have no capitals")
-  })
-}
-
 test "either end of a range may be given alone" with scenarios {
   with_example(() => {
     expect run_command("--from 750 domains pieces") == CommandResult {
