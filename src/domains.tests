@@ -20,9 +20,9 @@ test "a spreadsheet's export is read" {
   expect describe(text) == "A: 0-5 tuff, red"
 }
 
-fn refusal(rows: Str) -> Text { describe(header + rows) }
+fn mistake_in(rows: Str) -> Text { describe(header + rows) }
 
-test refusal {
+test mistake_in {
   "A,0,500,x\nA,499,900,y"    => "hole A: domain intervals 0-500 and 499-900 overlap"
   "A,0,500,x\nA,0,500,x"      => "hole A: domain intervals 0-500 and 0-500 overlap"
   "A,0,5,x\nA,5,5,x"          => "interval 5-5 doesn't end below its start, on line 3"
@@ -58,7 +58,7 @@ test "any kind of space is dropped around a name or a heading" {
   text = "hole,from_mm,to_mm,{gap}domain{gap}\nA,0,5,red tuff\n{gap},,,\n"
     + "{gap}A{gap},5,9,{gap}red tuff{gap}\n"
   expect describe(text) == "A: 0-5 red tuff, 5-9 red tuff"
-  expect refusal("A,0,5,{gap}") == "domain: can't be blank, on line 2"
+  expect mistake_in("A,0,5,{gap}") == "domain: can't be blank, on line 2"
 }
 
 test "only the plain space may be inside a name" {
@@ -70,13 +70,13 @@ test "only the plain space may be inside a name" {
     ("\u{3000}", "3000"),
   )
 
-  expect refusal("A,0,5,red{gap}tuff") == "domain: has the hidden character U+{code}, on line 2"
-  expect refusal("DH{gap}1,0,5,tuff") == "hole: has the hidden character U+{code}, on line 2"
+  expect mistake_in("A,0,5,red{gap}tuff") == "domain: has the hidden character U+{code}, on line 2"
+  expect mistake_in("DH{gap}1,0,5,tuff") == "hole: has the hidden character U+{code}, on line 2"
 }
 
-fn name_refusal(cell: Str) -> Text { refusal("A,0,5,{cell}").trim_suffix(", on line 2") }
+fn name_mistake(cell: Str) -> Text { mistake_in("A,0,5,{cell}").trim_suffix(", on line 2") }
 
-test name_refusal {
+test name_mistake {
   "\"red\ntuff\""              => "domain: has the hidden character U+000A"
   "\"red\r\ntuff\""            => "domain: has the hidden character U+000D"
   "tuff\u{0}"                  => "domain: has the hidden character U+0000"
@@ -87,11 +87,11 @@ test name_refusal {
 }
 
 test "a byte order mark is hidden anywhere but at the start of the file" {
-  expect refusal("\u{feff}A,0,5,tuff") == "hole: has the hidden character U+FEFF, on line 2"
+  expect mistake_in("\u{feff}A,0,5,tuff") == "hole: has the hidden character U+FEFF, on line 2"
 }
 
 test "a hidden character in a depth is still just a bad number" {
-  expect refusal("A,0,5\u{200b},tuff") == "to_mm: must be a whole number, on line 2"
+  expect mistake_in("A,0,5\u{200b},tuff") == "to_mm: must be a whole number, on line 2"
 }
 
 test "a hidden character is reported by its column, and the line on which its row starts" {

@@ -36,9 +36,9 @@ test "a depth may end in .0, but not in .000, which may be metres or mark the th
   expect describe(["A,0,3.000,,"]) == "run_to_mm: must be a whole number, on line 2"
 }
 
-fn refusal(rows: Str) -> Text { describe([rows]) }
+fn mistake_in(rows: Str) -> Text { describe([rows]) }
 
-test refusal {
+test mistake_in {
   "A,0,900,,\nA,899,1500,,"        => "hole A: runs 0-900 and 899-1500 overlap"
   "A,0,900,499,600\nA,0,900,0,500" => "hole A: pieces 0-500 and 499-600 overlap"
   "A,0,900,800,901"                => "piece 800-901 isn't inside run 0-900, on line 2"
@@ -76,11 +76,11 @@ test "anything else in a mark's column is refused, and isn't shown" {
   expect marks_of(",{cell}") == "break_below: must be natural or mechanical, on line 2"
 }
 
-fn marked_refusal(rows: Str) -> Text {
+fn mistake_in_marked(rows: Str) -> Text {
   parse(marked_header + rows).map(describe_hole).join("; ") catch e { e.message }
 }
 
-test marked_refusal {
+test mistake_in_marked {
   "natural,,A,0,900,0,500"               => "piece_sound: must be yes or no, on line 2"
   ",no,A,0,900,0,500"                    => "break_below: must be natural or mechanical, on line 2"
   "yes,,A,0,900,,"                       => "piece_sound: must be empty on a row with no piece, on line 2"

@@ -4,12 +4,12 @@ import cores
 import server/scenarios { CommandResult, run_command }
 import ./main
 import ./projects {
-  Cut, Depths, IntervalRow, Landmark, LogRow, Marks, Project, Range, Rock, Rows, Shift, Slip,
-  SlipKind,
+  Cut, DepthRange, IntervalRow, Landmark, LogRow, Marks, Project, Rock, Rows, Shift, Slip, SlipKind,
+  Span,
 }
 
 // Returns each run once, with its hole.
-fn runs_of(rows: Rows) -> List<(Int, Range)> {
+fn runs_of(rows: Rows) -> List<(Int, Span)> {
   Set.of(rows.logged.map(row => (row.hole, row.run))).keys()
 }
 
@@ -23,8 +23,8 @@ fn are_joined(upper: LogRow, lower: LogRow) -> Bool {
 }
 
 // Returns each sound piece with its hole, by following every chain of joins down from its top.
-fn sound_pieces(rows: Rows) -> List<(Int, Range)> {
-  var pieces = List<(Int, Range)>()
+fn sound_pieces(rows: Rows) -> List<(Int, Span)> {
+  var pieces = List<(Int, Span)>()
   for top in rows.logged {
     if top.marks.is_unsound or rows.logged.any(row => are_joined(row, top)) { continue }
     var bottom = top
@@ -33,7 +33,7 @@ fn sound_pieces(rows: Rows) -> List<(Int, Range)> {
     }
 
     (some(first), some(last)) = (top.piece, bottom.piece) else continue
-    pieces.push((top.hole, Range { from: first.from, to: last.to }))
+    pieces.push((top.hole, Span { from: first.from, to: last.to }))
   }
 
   pieces
@@ -42,32 +42,32 @@ fn sound_pieces(rows: Rows) -> List<(Int, Range)> {
 // It takes half millimetres, since a midpoint may fall on one.
 fn rock_at(rows: Rows, hole: Int, halves: i128) -> Rock? {
   rows.intervals.first_where(
-    row => row.hole == hole and 2 * i128(row.range.from) <= halves < 2 * i128(row.range.to)
+    row => row.hole == hole and 2 * i128(row.span.from) <= halves < 2 * i128(row.span.to)
   )?.rock
 }
 
 // Returns the depth of the top of each millimetre of the stretch that's in the range.
-fn millimetres_in(stretch: Range, depths: Depths) -> List<Int> {
+fn millimetres_in(stretch: Span, range: DepthRange) -> List<Int> {
   List
     .filled_by(stretch.to - stretch.from, at => stretch.from + at)
-    .filter(depth => depth >= (depths.from else 0) and (depths.to is not some(to) or depth < to))
+    .filter(depth => depth >= (range.from else 0) and (range.to is not some(to) or depth < to))
 }
 
 data Sums { sound_pieces: Int = 0, total: Int = 0, runs: Int = 0 }
 
-fn sums_for(rows: Rows, rock: Rock, depths: Depths) -> Sums {
+fn sums_for(rows: Rows, rock: Rock, range: DepthRange) -> Sums {
   var sums = Sums {}
   for (hole, run) in runs_of(rows) {
-    total = millimetres_in(run, depths).count(depth => rock_at(rows, hole, 2 * i128(depth)) == rock)
+    total = millimetres_in(run, range).count(depth => rock_at(rows, hole, 2 * i128(depth)) == rock)
     sums.total += total
     if total > 0 { sums.runs += 1 }
   }
 
   for (hole, piece) in sound_pieces(rows) {
-    part = millimetres_in(piece, depths)
-    (some(first), some(last)) = (part.first(), part.last()) else continue
+    inside = millimetres_in(piece, range)
+    (some(first), some(last)) = (inside.first(), inside.last()) else continue
     if piece.to - piece.from >= 100 and rock_at(rows, hole, i128(first) + last + 1) == rock {
-      sums.sound_pieces += part.size
+      sums.sound_pieces += inside.size
     }
   }
 
@@ -84,16 +84,16 @@ fn without_marks(rows: Rows) -> Rows {
   Rows { ..rows, logged: rows.logged.map(row => LogRow { ..row, marks: Marks {} }) }
 }
 
-fn graded(rows: Rows, depths: Depths, has_unmarked: Bool = false) -> CommandResult {
+fn graded(rows: Rows, range: DepthRange, has_unmarked: Bool = false) -> CommandResult {
   var stdout = "domain,rqd_percent,sound_mm,total_mm,runs", stderr = ""
   stdout.add(if has_unmarked { ",unmarked_percent\n" } else { "\n" })
   for rock in Rock.all {
     if not rows.intervals.any(row => row.rock == rock) { continue }
-    sums = sums_for(rows, rock, depths)
+    sums = sums_for(rows, rock, range)
     sound = min(sums.sound_pieces, sums.total)
     stdout.add("{rock.name},{sums.grade()},{sound},{sums.total},{sums.runs}")
     if has_unmarked {
-      stdout.add(",{sums_for(without_marks(rows), rock, depths).grade()}")
+      stdout.add(",{sums_for(without_marks(rows), rock, range).grade()}")
     }
 
     stdout.add("\n")
@@ -113,12 +113,12 @@ fn graded(rows: Rows, depths: Depths, has_unmarked: Bool = false) -> CommandResu
   CommandResult { stdout, stderr }
 }
 
-// `column` is what the names of the range's two columns start with.
-fn range_mistakes(what: Str, column: Str, range: Range) -> List<Text> {
+// `column` is what the names of the span's two columns start with.
+fn span_mistakes(what: Str, column: Str, span: Span) -> List<Text> {
   var found = List<Text>()
-  if range.from < 0 { found.push("{column}from_mm: must be at least 0") }
-  if range.to < 0 { found.push("{column}to_mm: must be at least 0") }
-  if range.from >= range.to { found.push("{what} {range} doesn't end below its start") }
+  if span.from < 0 { found.push("{column}from_mm: must be at least 0") }
+  if span.to < 0 { found.push("{column}to_mm: must be at least 0") }
+  if span.from >= span.to { found.push("{what} {span} doesn't end below its start") }
   found
 }
 
@@ -126,17 +126,17 @@ fn range_mistakes(what: Str, column: Str, range: Range) -> List<Text> {
 fn row_mistakes(rows: Rows) -> List<Text> {
   var found = List<Text>()
   for at, row in rows.intervals {
-    for mistake in range_mistakes("interval", "", row.range) {
+    for mistake in span_mistakes("interval", "", row.span) {
       found.push("domains: {mistake}, on line {at + 2}")
     }
   }
 
   for at, LogRow { run, piece, marks, .. } in rows.logged {
-    var in_row = range_mistakes("run", "run_", run)
-    if piece is some(range) {
-      in_row += range_mistakes("piece", "piece_", range)
-      if range.from < run.from or range.to > run.to {
-        in_row.push("piece {range} isn't inside run {run}")
+    var in_row = span_mistakes("run", "run_", run)
+    if piece is some(span) {
+      in_row += span_mistakes("piece", "piece_", span)
+      if span.from < run.from or span.to > run.to {
+        in_row.push("piece {span} isn't inside run {run}")
       }
     }
 
@@ -156,11 +156,11 @@ fn row_mistakes(rows: Rows) -> List<Text> {
   found
 }
 
-// Takes ranges with their holes.
-fn overlaps(what: Str, ranges: [(Int, Range)]) -> List<Text> {
+// Takes spans with their holes.
+fn overlaps(what: Str, spans: [(Int, Span)]) -> List<Text> {
   var found = List<Text>()
-  for i, (hole, a) in ranges {
-    for j, (other_hole, b) in ranges {
+  for i, (hole, a) in spans {
+    for j, (other_hole, b) in spans {
       if i != j and hole == other_hole and a.from <= b.from < min(a.to, b.to) {
         found.push("hole H{hole}: {what} {a} and {b} overlap")
       }
@@ -170,15 +170,15 @@ fn overlaps(what: Str, ranges: [(Int, Range)]) -> List<Text> {
   found
 }
 
-fn core_in_no_domain(rows: Rows, hole: Int, run: Range) -> List<Text> {
+fn core_in_no_domain(rows: Rows, hole: Int, run: Span) -> List<Text> {
   if not rows.intervals.any(row => row.hole == hole) {
     return ["hole H{hole} has no domain intervals"]
   }
 
-  var gaps = List<Range>()
+  var gaps = List<Span>()
   for depth in run.from..run.to {
     if rock_at(rows, hole, 2 * i128(depth)) is not none { continue }
-    if gaps.last()?.to != depth { gaps.push(Range { from: depth, to: depth }) }
+    if gaps.last()?.to != depth { gaps.push(Span { from: depth, to: depth }) }
     gaps[gaps.size - 1].to += 1
   }
 
@@ -188,7 +188,7 @@ fn core_in_no_domain(rows: Rows, hole: Int, run: Range) -> List<Text> {
 // Returns every complaint that would be true of these rows.
 fn mistakes(rows: Rows) -> List<Text> {
   if rows.intervals.is_empty() { return ["domains: there are no domain intervals"] }
-  intervals = rows.intervals.map(row => (row.hole, row.range))
+  intervals = rows.intervals.map(row => (row.hole, row.span))
   pieces = rows.logged.filter_map(row => row.piece.map(piece => (row.hole, piece)))
   row_mistakes(rows)
     + overlaps("domain intervals", intervals).map(mistake => "domains: {mistake}")
@@ -199,12 +199,12 @@ fn mistakes(rows: Rows) -> List<Text> {
 
 // With any number of workers, the command has to report one of the mistakes and print no grades, or
 // else, if there are no mistakes, print the model's grades.
-fn expect_same_as_model(rows: Rows, depths: Depths = Depths {}) {
+fn expect_same_as_model(rows: Rows, range: DepthRange = DepthRange {}) {
   refusals =
     mistakes(rows).map(mistake => CommandResult { exit_code: 1, stderr: "rqd: {mistake}\n" })
-  allowed = if refusals.is_empty() { [graded(rows, depths)] } else { refusals }
+  allowed = if refusals.is_empty() { [graded(rows, range)] } else { refusals }
   allowed_with_option = if refusals.is_empty() {
-    [graded(rows, depths, has_unmarked: true)]
+    [graded(rows, range, has_unmarked: true)]
   } else {
     refusals
   }
@@ -215,10 +215,10 @@ fn expect_same_as_model(rows: Rows, depths: Depths = Depths {}) {
   scenarios.run(main.main, autostart: false, files: on_disk, () => {
     // A limit on cores outlasts the command in a scene, and can only fall, so the most come first.
     for workers in [4, 2, 1] {
-      outcome = run_command("-w {workers} {depths.options()}domains a b")
+      outcome = run_command("-w {workers} {range.options()}domains a b")
       expect allowed.has(outcome)
       expect allowed_with_option.has(
-        run_command("--unmarked -w {workers} {depths.options()}domains a b")
+        run_command("--unmarked -w {workers} {range.options()}domains a b")
       )
       expect cores.count() == workers
     }
@@ -236,9 +236,9 @@ type Cuts = List<Cut> where 1 <= it.size <= 12
 test "cutting pieces at mechanical breaks changes no grade" (project: Project, cuts: Cuts)
     with scenarios {
   var rows = projects.rows_of(project)
-  uncut = graded(rows, Depths {})
+  uncut = graded(rows, DepthRange {})
   for cut in cuts { rows.cut(cut) }
-  expect graded(rows, Depths {}) == uncut
+  expect graded(rows, DepthRange {}) == uncut
   expect_same_as_model(rows)
 }
 
@@ -260,31 +260,31 @@ test "any range matches the model, and cuts change no grade in it" (
   end: Landmark?,
 ) with scenarios {
   var rows = projects.rows_of(project)
-  depths = rows.depths_between(start, end)
-  uncut = graded(rows, depths)
+  range = rows.range_between(start, end)
+  uncut = graded(rows, range)
   for cut in cuts { rows.cut(cut) }
-  expect graded(rows, depths) == uncut
-  expect_same_as_model(rows, depths)
+  expect graded(rows, range) == uncut
+  expect_same_as_model(rows, range)
 }
 
 test "a range hides no slip" (project: Project, slips: Slips, start: Landmark, end: Landmark?)
     with scenarios {
   var rows = projects.rows_of(project)
-  depths = rows.depths_between(start, end)
+  range = rows.range_between(start, end)
   for slip in slips { rows.make(slip) }
-  expect_same_as_model(rows, depths)
+  expect_same_as_model(rows, range)
 }
 
-fn mm(from: Int, to: Int) -> Range { Range { from, to } }
+fn mm(from: Int, to: Int) -> Span { Span { from, to } }
 
 // It has intervals, runs and pieces that just meet, and a stretch with no core and no domain.
 fn small_project() -> Rows {
   Rows {
     intervals: [
-      IntervalRow { hole: 0, range: mm(0, 150), rock: :granite },
-      IntervalRow { hole: 0, range: mm(150, 400), rock: :fault },
-      IntervalRow { hole: 0, range: mm(500, 700), rock: :granite },
-      IntervalRow { hole: 1, range: mm(0, 100), rock: :basalt },
+      IntervalRow { hole: 0, span: mm(0, 150), rock: :granite },
+      IntervalRow { hole: 0, span: mm(150, 400), rock: :fault },
+      IntervalRow { hole: 0, span: mm(500, 700), rock: :granite },
+      IntervalRow { hole: 1, span: mm(0, 100), rock: :basalt },
     ],
     logged: [
       LogRow { hole: 0, run: mm(0, 300), piece: mm(0, 100) },
@@ -304,6 +304,10 @@ test "every single slip in a small project is judged as the model judges it" wit
 
 test "ranges that end on or beside each depth of a small project match the model" with scenarios {
   depth = each(50, 100, 150, 200, 300, 350, 400, 500, 700) + each(-1, 0, 1)
-  depths = each(Depths { from: depth }, Depths { to: depth }, Depths { from: depth, to: depth + 1 })
-  expect_same_as_model(small_project(), depths)
+  range = each(
+    DepthRange { from: depth },
+    DepthRange { to: depth },
+    DepthRange { from: depth, to: depth + 1 },
+  )
+  expect_same_as_model(small_project(), range)
 }

@@ -2,15 +2,15 @@
 
 pub type Rock = basalt | fault | granite
 
-pub data Range { from: Int, to: Int }
+pub data Span { from: Int, to: Int }
 
-pub Range is Shown {
+pub Span is Shown {
   fn text(self) -> Text { "{@from}-{@to}" }
 }
 
-pub data IntervalRow { hole: Int, range: Range, rock: Rock }
+pub data IntervalRow { hole: Int, span: Span, rock: Rock }
 pub data Marks { is_unsound: Bool = false, is_mechanical: Bool = false }
-pub data LogRow { hole: Int, run: Range, piece: Range?, marks: Marks = Marks {} }
+pub data LogRow { hole: Int, run: Span, piece: Span?, marks: Marks = Marks {} }
 pub data Rows { intervals: List<IntervalRow> = [], logged: List<LogRow> = [] }
 
 // Lengths are close to steps of 50 mm, so that ties and pieces of 99 to 101 mm are common.
@@ -44,18 +44,18 @@ data Drilled { top: Top, stretches: List<Stretch>, layers: List<Layer>, bedrock:
 // Every value is a project with no mistakes.
 pub type Project = List<Drilled> where 1 <= it.size <= 4
 
-data LoggedRun { range: Range, pieces: List<(Range, Marks)> }
+data LoggedRun { span: Span, pieces: List<(Span, Marks)> }
 
 fn Drilled.runs(self) -> List<LoggedRun> {
   var runs = List<LoggedRun>(), depth = @top.mm, is_in_run = false
   for stretch in @stretches {
-    range = Range { from: depth, to: depth + stretch.length.mm() }
-    depth = range.to
+    span = Span { from: depth, to: depth + stretch.length.mm() }
+    depth = span.to
     if stretch.core is not :uncored {
-      if not is_in_run { runs.push(LoggedRun { range, pieces: [] }) }
+      if not is_in_run { runs.push(LoggedRun { span, pieces: [] }) }
       edit run = runs[runs.size - 1]
-      run.range.to = range.to
-      if stretch.core is :piece { run.pieces.push((range, stretch.marks)) }
+      run.span.to = span.to
+      if stretch.core is :piece { run.pieces.push((span, stretch.marks)) }
     }
 
     is_in_run = stretch.core is not :uncored and not stretch.ends_run
@@ -64,29 +64,29 @@ fn Drilled.runs(self) -> List<LoggedRun> {
   runs
 }
 
-fn Drilled.intervals(self) -> List<(Range, Rock)> {
-  var intervals = List<(Range, Rock)>(), depth = @top.mm
+fn Drilled.intervals(self) -> List<(Span, Rock)> {
+  var intervals = List<(Span, Rock)>(), depth = @top.mm
   for layer in @layers {
-    whole = Range { from: depth, to: depth + layer.length.mm() }
+    whole = Span { from: depth, to: depth + layer.length.mm() }
     depth = whole.to
-    for kept in if layer.is_only_in_core { @runs().map(run => run.range) } else { [whole] } {
-      range = Range { from: max(kept.from, whole.from), to: min(kept.to, whole.to) }
-      if range.from < range.to { intervals.push((range, layer.rock)) }
+    for kept in if layer.is_only_in_core { @runs().map(run => run.span) } else { [whole] } {
+      span = Span { from: max(kept.from, whole.from), to: min(kept.to, whole.to) }
+      if span.from < span.to { intervals.push((span, layer.rock)) }
     }
   }
 
-  intervals + [(Range { from: depth, to: @top.mm + hole_mm }, @bedrock)]
+  intervals + [(Span { from: depth, to: @top.mm + hole_mm }, @bedrock)]
 }
 
 // The rows go from the bottom up, so that the program has to sort them.
 pub fn rows_of(project: Project) -> Rows {
   var rows = Rows {}
   for hole, drilled in project {
-    for (range, rock) in drilled.intervals() {
-      rows.intervals.push(IntervalRow { hole, range, rock })
+    for (span, rock) in drilled.intervals() {
+      rows.intervals.push(IntervalRow { hole, span, rock })
     }
 
-    for LoggedRun { range: run, pieces } in drilled.runs() {
+    for LoggedRun { span: run, pieces } in drilled.runs() {
       if pieces.is_empty() { rows.logged.push(LogRow { hole, run, piece: none }) }
       for (piece, marks) in pieces { rows.logged.push(LogRow { hole, run, piece, marks }) }
     }
@@ -98,7 +98,7 @@ pub fn rows_of(project: Project) -> Rows {
 }
 
 pub fn Rows.domains_file(self) -> Text {
-  lines = @intervals.map(row => "H{row.hole},{row.range.from},{row.range.to},{row.rock.name}\n")
+  lines = @intervals.map(row => "H{row.hole},{row.span.from},{row.span.to},{row.rock.name}\n")
   "hole,from_mm,to_mm,domain\n" + lines.join("")
 }
 
@@ -117,7 +117,7 @@ fn log_file(rows: [LogRow]) -> Text {
   if has_unsound { log.add(",piece_sound") }
   if has_mechanical { log.add(",break_below") }
   for row in rows {
-    piece = row.piece.map(range => "{range.from},{range.to}") else ","
+    piece = row.piece.map(span => "{span.from},{span.to}") else ","
     log.add("\nH{row.hole},{row.run.from},{row.run.to},{piece}")
     if has_unsound {
       log.add(if row.marks.is_unsound { ",no" } else { "," })
@@ -132,18 +132,18 @@ fn log_file(rows: [LogRow]) -> Text {
 }
 
 // What the command line gives as --from and --to.
-pub data Depths { from: Int? = none, to: Int? = none }
+pub data DepthRange { from: Int? = none, to: Int? = none }
 
 // A depth at, or next to, an end or the middle of one of the intervals, runs or pieces.
 pub data Landmark { row: u16, place: Place, nudge: Nudge }
 type Place = top | middle | bottom
 
 pub fn Rows.depth_of(self, landmark: Landmark) -> Int {
-  ranges = @logged.filter_map(row => row.piece)
+  spans = @logged.filter_map(row => row.piece)
     + @logged.map(row => row.run)
-    + @intervals.map(row => row.range)
-  if ranges.is_empty() { return 0 }
-  Range { from, to } = ranges[landmark.row % ranges.size]
+    + @intervals.map(row => row.span)
+  if spans.is_empty() { return 0 }
+  Span { from, to } = spans[landmark.row % spans.size]
   depth = match landmark.place {
     :top => from
     :middle => from + (to - from) / 2
@@ -154,15 +154,15 @@ pub fn Rows.depth_of(self, landmark: Landmark) -> Int {
 }
 
 // Returns a range that the command accepts. Of two ends, the deeper one is `to`.
-pub fn Rows.depths_between(self, start: Landmark?, end: Landmark?) -> Depths {
+pub fn Rows.range_between(self, start: Landmark?, end: Landmark?) -> DepthRange {
   from = start.map(landmark => @depth_of(landmark))
-  to = end.map(landmark => @depth_of(landmark)) else return Depths { from }
+  to = end.map(landmark => @depth_of(landmark)) else return DepthRange { from }
   top = from else 0
-  if to < top { return Depths { from: to, to: top } }
-  Depths { from, to: max(to, top + 1) }
+  if to < top { return DepthRange { from: to, to: top } }
+  DepthRange { from, to: max(to, top + 1) }
 }
 
-pub fn Depths.options(self) -> Text {
+pub fn DepthRange.options(self) -> Text {
   (@from.map(mm => "--from {mm} ") else "") + (@to.map(mm => "--to {mm} ") else "")
 }
 
@@ -174,12 +174,12 @@ pub fn Rows.cut(edit self, cut: Cut) {
   if @logged.is_empty() { return }
   at = cut.row % @logged.size
   row = @logged[at]
-  Range { from, to } = row.piece else return
+  Span { from, to } = row.piece else return
   if to - from == 1 { return }
   depth = from + 1 + cut.depth % (to - from - 1)
   marks = Marks { ..row.marks, is_mechanical: true }
-  @logged.push(LogRow { ..row, piece: Range { from, to: depth }, marks })
-  @logged[at].piece = Range { from: depth, to }
+  @logged.push(LogRow { ..row, piece: Span { from, to: depth }, marks })
+  @logged[at].piece = Span { from: depth, to }
 }
 
 // A change to the rows, as someone might make by accident. It may or may not leave a contradiction.
@@ -218,8 +218,8 @@ pub fn Rows.make(edit self, slip: Slip) {
   if not @intervals.is_empty() {
     at = slip.row % @intervals.size
     match slip.kind {
-      :interval_from => @intervals[at].range.from += by
-      :interval_to => @intervals[at].range.to += by
+      :interval_from => @intervals[at].span.from += by
+      :interval_to => @intervals[at].span.to += by
       :repeat_interval => @intervals.push(@intervals[at])
       :drop_interval => _ = @intervals.remove(at)
       :intervals_hole => @intervals[at].hole += by.sign()
@@ -233,8 +233,8 @@ pub fn Rows.make(edit self, slip: Slip) {
   match slip.kind {
     :run_from => @logged[at].run.from += by
     :run_to => @logged[at].run.to += by
-    :whole_run_from => @move_run(hole, run, Range { ..run, from: run.from + by })
-    :whole_run_to => @move_run(hole, run, Range { ..run, to: run.to + by })
+    :whole_run_from => @move_run(hole, run, Span { ..run, from: run.from + by })
+    :whole_run_to => @move_run(hole, run, Span { ..run, to: run.to + by })
     :piece_from => if edit @logged[at].piece is some(piece) { piece.from += by }
     :piece_to => if edit @logged[at].piece is some(piece) { piece.to += by }
     :repeat_logged => @logged.push(@logged[at])
@@ -246,7 +246,7 @@ pub fn Rows.make(edit self, slip: Slip) {
   }
 }
 
-fn Rows.move_run(edit self, hole: Int, run: Range, moved: Range) {
+fn Rows.move_run(edit self, hole: Int, run: Span, moved: Span) {
   for edit row in @logged {
     if row.hole == hole and row.run == run { row.run = moved }
   }

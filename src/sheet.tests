@@ -34,7 +34,7 @@ table Remark      | cell: Str {
 }
 
 // A cell whose quotes or line endings are wrong.
-table Slip                      | cell: Str {
+table BadCell                   | cell: Str {
   unclosed                      | "\"clay"
   unopened                      | "clay\""
   text_after_quote              | "\"clay\" seam"
@@ -48,22 +48,22 @@ type BlankLines = Int where 0 <= it <= 2
 data Written { blank_lines_above: BlankLines, first: Remark, second: Remark, ends_in_cr_lf: Bool }
 type WrittenRows = List<Written> where 1 <= it.size <= 6
 
-test "a slip in quotes or line endings is reported by the line on which its row starts" (
+test "a bad quote or line ending is reported by the line on which its row starts" (
   kind: FileKind,
   has_byte_order_mark: Bool,
   rows: WrittenRows,
-  slip: Slip,
+  bad: BadCell,
   position: u8,
 ) {
   var text = if has_byte_order_mark { "\u{feff}" } else { "" }, start = 0
   for at, row in rows {
     ending = if row.ends_in_cr_lf { "\r\n" } else { "\n" }
     text.add(ending.repeat(row.blank_lines_above))
-    has_slip = at == position % rows.size
-    if has_slip { start = text.count("\n") + 1 }
+    has_bad_cell = at == position % rows.size
+    if has_bad_cell { start = text.count("\n") + 1 }
 
     // Two headings can't be the same.
-    second = if has_slip { slip.cell } else if at == 0 { "remarks" } else { row.second.cell }
+    second = if has_bad_cell { bad.cell } else if at == 0 { "remarks" } else { row.second.cell }
     text.add("{if at == 0 { kind.header } else { kind.row }},{row.first.cell},{second}{ending}")
   }
 
