@@ -1,7 +1,8 @@
 #!/usr/bin/env python3
 # Runs the built program on a project of real size, with real threads. All the holes share a few
 # domains, so the workers compete for them. An argument sets the number of holes.
-import bisect, os, random, subprocess, sys, time
+import bisect, random, sys
+import rqd
 
 HOLES = int(sys.argv[1]) if len(sys.argv) > 1 else 500
 HOLE_MM = 300_000
@@ -16,25 +17,24 @@ RANGES = {
 }
 
 rng = random.Random(1)
+domains = []
 sums = {ends: {rock: {"sound": 0, "total": 0, "runs": 0} for rock in ROCKS} for ends in RANGES.values()}
 
 
-def cuts(top, bottom, shortest, longest):
-    """Divides a stretch into random (from, to) spans."""
-    while top < bottom:
-        end = min(top + rng.randint(shortest, longest), bottom)
-        yield top, end
-        top = end
+def random_spans(top, bottom, shortest, longest):
+    return rqd.spans_between(rqd.random_depths(rng, top, bottom, shortest, longest))
 
 
-def write_hole(hole, domains, log):
-    intervals = [(a, b, rng.choice(ROCKS)) for a, b in cuts(0, HOLE_MM, 20, 8000)]
-    domains.writelines(f"{hole},{a},{b},{rock}\n" for a, b, rock in intervals)
+def add_hole(hole):
+    """Adds the hole to `domains` and `sums`, and returns its log's rows."""
+    intervals = [(a, b, rng.choice(ROCKS)) for a, b in random_spans(0, HOLE_MM, 20, 8000)]
+    domains.extend(f"{hole},{a},{b},{rock}" for a, b, rock in intervals)
     tops = [a for a, _, _ in intervals]
-    for top, bottom in cuts(0, HOLE_MM, 500, 3000):
-        log.write(f"{hole},{top},{bottom},,\n")
-        for a, b in cuts(top, bottom, 10, 300):
-            log.write(f"{hole},{top},{bottom},{a},{b}\n")
+    log = []
+    for top, bottom in random_spans(0, HOLE_MM, 500, 3000):
+        log.append(f"{hole},{top},{bottom},,")
+        for a, b in random_spans(top, bottom, 10, 300):
+            log.append(f"{hole},{top},{bottom},{a},{b}")
             if b - a >= 100:
                 for (start, end), by_rock in sums.items():
                     upper, lower = max(a, start), min(b, end)
@@ -51,30 +51,18 @@ def write_hole(hole, domains, log):
             for rock, length in total.items():
                 by_rock[rock]["total"] += length
                 by_rock[rock]["runs"] += 1
+    return log
 
 
 logs = [f"DH{number}.csv" for number in range(HOLES)]
-with open("domains.csv", "w") as domains:
-    domains.write("hole,from_mm,to_mm,domain\n")
-    for name in logs:
-        with open(name, "w") as log:
-            log.write("hole,run_from_mm,run_to_mm,piece_from_mm,piece_to_mm\n")
-            write_hole(name[:-4], domains, log)
+for name in logs:
+    rqd.write_csv(name, rqd.LOG_HEADER, add_hole(name[:-4]))
+rqd.write_csv("domains.csv", rqd.DOMAINS_HEADER, domains)
 
 for options, (start, end) in RANGES.items():
     assert sum(each["total"] for each in sums[start, end].values()) == HOLES * (end - start)
-    expected = "domain,rqd_percent,sound_mm,total_mm,runs\n"
-    for rock, each in sums[start, end].items():
-        tenths = (2000 * each["sound"] + each["total"]) // (2 * each["total"])
-        expected += f"{rock},{tenths // 10}.{tenths % 10},{each['sound']},{each['total']},{each['runs']}\n"
-
+    rows = [rqd.grades_row(rock, **each) for rock, each in sums[start, end].items()]
     for workers in [1, 2, 3, 8]:
-        started = time.monotonic()
-        result = subprocess.run(
-            [os.environ["PROGRAM"], "--workers", str(workers), *options.split(), "domains.csv", *logs],
-            env={**os.environ, "STET_CORES": "8"},  # Even a small machine then runs several threads.
-            capture_output=True,
-            text=True,
-        )
-        print(f"{workers} workers {options}: {time.monotonic() - started:.2f} s")
-        assert (result.returncode, result.stdout) == (0, expected), (options, workers, result)
+        label = f"{workers} workers {options}"
+        result = rqd.run("--workers", workers, *options.split(), "domains.csv", *logs, timed_as=label)
+        assert result == (0, rqd.csv_text(rqd.GRADES_HEADER, rows), ""), (label, result)

@@ -1,7 +1,8 @@
 #!/usr/bin/env python3
 # Checks that the built program's time depends on how many rows it's given, and not on how they're
 # shared among holes, runs and intervals. Every project here has the same pieces, of 100 mm each.
-import collections, itertools, os, resource, subprocess
+import collections, itertools, resource
+import rqd
 
 PIECES = 100_000
 
@@ -14,30 +15,24 @@ def cpu_seconds():
 def time_project(hole, run, interval, domain_count):
     """Takes how many pieces there are in each hole, run and interval, and checks the grades too."""
     lengths, runs = collections.Counter(), collections.defaultdict(set)
-    with open("domains.csv", "w") as domains, open("log.csv", "w") as log:
-        domains.write("hole,from_mm,to_mm,domain\n")
-        log.write("hole,run_from_mm,run_to_mm,piece_from_mm,piece_to_mm\n")
-        for piece in range(PIECES):
-            name, rock = f"DH{piece // hole}", f"rock{piece // interval % domain_count}"
-            top, run_top = 100 * piece, 100 * (piece - piece % run)
-            log.write(f"{name},{run_top},{run_top + 100 * run},{top},{top + 100}\n")
-            if piece % interval == 0:
-                domains.write(f"{name},{top},{top + 100 * interval},{rock}\n")
-            lengths[rock] += 100
-            runs[rock].add(run_top)
+    domains, log = [], []
+    for piece in range(PIECES):
+        name, rock = f"DH{piece // hole}", f"rock{piece // interval % domain_count}"
+        top, run_top = 100 * piece, 100 * (piece - piece % run)
+        log.append(f"{name},{run_top},{run_top + 100 * run},{top},{top + 100}")
+        if piece % interval == 0:
+            domains.append(f"{name},{top},{top + 100 * interval},{rock}")
+        lengths[rock] += 100
+        runs[rock].add(run_top)
 
-    expected = "domain,rqd_percent,sound_mm,total_mm,runs\n" + "".join(
-        f"{rock},100.0,{mm},{mm},{len(runs[rock])}\n" for rock, mm in sorted(lengths.items())
-    )
+    rqd.write_csv("domains.csv", rqd.DOMAINS_HEADER, domains)
+    rqd.write_csv("log.csv", rqd.LOG_HEADER, log)
+    rows = [f"{rock},100.0,{mm},{mm},{len(runs[rock])}" for rock, mm in sorted(lengths.items())]
 
     started = cpu_seconds()
-    result = subprocess.run(
-        [os.environ["PROGRAM"], "--workers", "1", "domains.csv", "log.csv"],
-        capture_output=True,
-        text=True,
-    )
-    assert (result.returncode, result.stderr) == (0, ""), result.stderr
-    assert result.stdout == expected, (hole, run, interval, domain_count)
+    code, stdout, stderr = rqd.run("--workers", 1, "domains.csv", "log.csv")
+    assert (code, stderr) == (0, ""), stderr
+    assert stdout == rqd.csv_text(rqd.GRADES_HEADER, rows), (hole, run, interval, domain_count)
     return cpu_seconds() - started
 
 

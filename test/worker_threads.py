@@ -1,9 +1,9 @@
 #!/usr/bin/env python3
 # Checks that the built program gives its holes as many threads as --workers asks for. Without this,
 # the tests of "any number of workers" could all be trying the same number.
-import os, subprocess, sys
+import os, sys
+import rqd
 
-CORES = 8
 HOLES = 4000  # Each has a domain of its own, so that the grades are too long to fit in a pipe.
 
 if not os.path.isdir("/proc/self/task"):
@@ -13,24 +13,13 @@ if not os.path.isdir("/proc/self/task"):
 
 # One log is read by one thread, so any other thread is there for the holes.
 names = [f"{hole:0400}" for hole in range(HOLES)]
-with open("domains.csv", "w") as domains, open("log.csv", "w") as log:
-    domains.write("hole,from_mm,to_mm,domain\n")
-    log.write("hole,run_from_mm,run_to_mm,piece_from_mm,piece_to_mm\n")
-    for hole, name in enumerate(names):
-        domains.write(f"DH{hole},0,1000,{name}\n")
-        log.write(f"DH{hole},0,1000,0,250\n")
-
-expected = "domain,rqd_percent,sound_mm,total_mm,runs\n"
-expected += "".join(f"{name},25.0,250,1000,1\n" for name in names)
+rqd.write_csv("domains.csv", rqd.DOMAINS_HEADER, (f"DH{hole},0,1000,{name}" for hole, name in enumerate(names)))
+rqd.write_csv("log.csv", rqd.LOG_HEADER, (f"DH{hole},0,1000,0,250" for hole in range(HOLES)))
+expected = rqd.csv_text(rqd.GRADES_HEADER, (f"{name},25.0,250,1000,1" for name in names))
 
 
 def threads_with(*options):
-    with subprocess.Popen(
-        [os.environ["PROGRAM"], *options, "domains.csv", "log.csv"],
-        env={**os.environ, "STET_CORES": str(CORES)},
-        stdout=subprocess.PIPE,
-        text=True,
-    ) as program:
+    with rqd.start(*options, "domains.csv", "log.csv") as program:
         # Once it prints, the tally is over. It can't exit until the rest has been read, and the
         # runtime keeps its threads until then, so this count doesn't depend on timing.
         header = program.stdout.readline()
@@ -40,9 +29,9 @@ def threads_with(*options):
     return threads
 
 
-for workers, wanted in [(1, 1), (2, 2), (3, 3), (CORES, CORES), (1000, CORES)]:
-    threads = threads_with("--workers", str(workers))
+for workers, wanted in [(1, 1), (2, 2), (3, 3), (rqd.CORES, rqd.CORES), (1000, rqd.CORES)]:
+    threads = threads_with("--workers", workers)
     assert threads == wanted, f"--workers {workers} ran {threads} threads, not {wanted}"
 
 threads = threads_with()
-assert threads == CORES, f"{CORES} cores ran {threads} threads"
+assert threads == rqd.CORES, f"{rqd.CORES} cores ran {threads} threads"
