@@ -1,6 +1,9 @@
 // Reads the file that gives each hole's domain intervals.
 import csv
-import ./sheet { Mistake, Name }
+import ./mistake { Mistake }
+import ./names { Name }
+import ./sheet
+import ./span { put_in_order, span_of }
 import ./split { DomainId, Interval, Intervals }
 import ./totals { Millimetres }
 
@@ -17,11 +20,11 @@ pub type Domains { pub readonly names: List<Name>, pub readonly by_hole: Map<Nam
 
 pub fn parse(text: Str) -> Domains {
   var ids = Map<Name, DomainId>(), listed = Map<Name, List<Interval>>()
-  sheet.each_row<Row>(text, optional: [], (row, _) => {
+  sheet.each_row<Row>(text, name_columns: ["hole", "domain"], optional: [], (row, _) => {
     invariant every _, id in ids { id < ids.size }
     invariant every _, intervals in listed, interval in intervals { interval.domain < ids.size }
 
-    span = sheet.span_of("interval", row.from_mm, row.to_mm)
+    span = span_of("interval", row.from_mm, row.to_mm)
     next_id = ids.size
     domain = ids.get_or_insert(row.domain, next_id)
     listed.get_or_insert(row.hole, []).push(Interval { span, domain })
@@ -31,7 +34,7 @@ pub fn parse(text: Str) -> Domains {
 
   var by_hole = Map<Name, Intervals>()
   for hole, edit intervals in listed {
-    sheet.put_in_order(hole, "domain intervals", edit intervals, interval => interval.span)
+    put_in_order(hole, "domain intervals", edit intervals, interval => interval.span)
     by_hole[hole] = intervals
   }
 

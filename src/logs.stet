@@ -2,8 +2,10 @@
 import csv
 import unicode
 import ./marks { LoggedRun, Piece }
-import ./sheet { Mistake, Name }
-import ./span { Span, are_apart, are_in_order }
+import ./mistake { Mistake }
+import ./names { Name }
+import ./sheet
+import ./span { Span, are_apart, are_in_order, put_in_order, span_of }
 import ./totals { Millimetres }
 
 // A row with no piece just says that the run was drilled, as when no core came up.
@@ -34,8 +36,9 @@ pub type Hole {
 
 pub fn parse(text: Str) -> List<Hole> {
   var holes = Map<Name, Hole>()
-  sheet.each_row<Row>(text, MarkColumn.all.map(column => column.name), (row, reader) => {
-    run = sheet.span_of("run", row.run_from_mm, row.run_to_mm)
+  mark_columns = MarkColumn.all.map(column => column.name)
+  sheet.each_row<Row>(text, name_columns: ["hole"], optional: mark_columns, (row, reader) => {
+    run = span_of("run", row.run_from_mm, row.run_to_mm)
     edit hole = holes.get_or_insert_by(row.hole, () => Hole { name: row.hole })
     edit pieces = hole.pieces_by_run.get_or_insert(run, [])
     if row.piece(reader) is some(piece) {
@@ -52,7 +55,7 @@ pub fn parse(text: Str) -> List<Hole> {
 
 fn Row.piece(self, reader: csv.Reader) -> Piece? {
   span = match (@piece_from_mm, @piece_to_mm) {
-    (some(from), some(to)) => some(sheet.span_of("piece", from, to))
+    (some(from), some(to)) => some(span_of("piece", from, to))
     (none, none) => none
     else => fail Mistake { message: "a piece needs both of its depths" }
   }
@@ -166,7 +169,7 @@ pub fn Hole.runs(self) -> List<LoggedRun> {
   claim never panics
 
   var spans = @pieces_by_run.keys()
-  sheet.put_in_order(@name, "runs", edit spans, span => span)
+  put_in_order(@name, "runs", edit spans, span => span)
   spans.map(span => @run_at(span))
 }
 
@@ -178,7 +181,7 @@ fn Hole.run_at(self, span: Span) -> LoggedRun {
   }
 
   var pieces = copy @pieces_by_run[span]
-  sheet.put_in_order(@name, "pieces", edit pieces, piece => piece.span)
+  put_in_order(@name, "pieces", edit pieces, piece => piece.span)
   LoggedRun { span, pieces }
 }
 

@@ -7,8 +7,8 @@ import system
 import unix { Stderr }
 import ./domains
 import ./logs
+import ./mistake { Mistake }
 import ./report
-import ./sheet { Mistake }
 import ./span { DepthRange }
 import ./totals { Millimetres }
 import ./workers

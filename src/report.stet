@@ -2,7 +2,7 @@
 import csv
 import ./domains { Domains }
 import ./logs { Hole }
-import ./sheet { Name }
+import ./names { Name }
 import ./totals { Totals }
 
 pub data Domain { name: Name, totals: Totals }

@@ -1,4 +1,6 @@
 // A stretch of a hole, such as a run, a piece or a domain's interval.
+import ./mistake { Mistake }
+import ./names { Name }
 import ./totals { Millimetres }
 
 // It holds the depth `from`, but not `to`, so spans that meet share nothing.
@@ -18,6 +20,31 @@ pub fn Span.has_midpoint_above(self, depth: Millimetres) -> Bool {
   claim result == (@from + @to < 2 * depth)
 
   @from + @length() / 2 < depth
+}
+
+// `what` names the span in a message, as in "run".
+pub fn span_of(what: Str, from: Millimetres, to: Millimetres) -> Span {
+  if from >= to {
+    fail Mistake { message: "{what} {from}-{to} doesn't end below its start" }
+  }
+
+  Span { from, to }
+}
+
+// Sorts one hole's items from the top down, and refuses two that overlap. `what` is their plural.
+pub fn put_in_order<T>(hole: Name, what: Str, edit items: [T], span: fn(T) -> Span) {
+  claim is_permutation(items, old items)
+  claim succeeds == are_apart((old items).map(span))
+  claim if succeeds { are_in_order(items.map(span)) }
+
+  items.sort_by(item => (span(item).from, span(item).to))
+  for at in 1..items.size {
+    upper = span(items[at - 1])
+    lower = span(items[at])
+    if lower.from < upper.to {
+      fail Mistake { message: "hole {hole}: {what} {upper} and {lower} overlap" }
+    }
+  }
 }
 
 // The depths that are graded, which are the same in every hole. Like a span, it holds `from` but

@@ -4,7 +4,8 @@ import ./domains { Domains }
 import ./ledger { Column, Ledger, gain, total_gain }
 import ./logs { Hole }
 import ./marks { LoggedRun, counted, joined, pieces_in, sound_core_in, without_marks }
-import ./sheet { Mistake, Name }
+import ./mistake { Mistake }
+import ./names { Name }
 import ./span { DepthRange, Span, are_apart, length_in_range }
 import ./split {
   DomainId, Interval, Intervals, Run, is_covered, length_in, sound_between, sound_in,
