@@ -1,5 +1,4 @@
 // rqd [--workers N] [--unmarked] [--from MM] [--to MM] DOMAINS LOG...
-import big
 import cli
 import cores
 import io
@@ -8,69 +7,9 @@ import unix { Stderr }
 import ./domains
 import ./logs
 import ./mistake { Mistake }
+import ./options { Options, read_options }
 import ./report
-import ./span { DepthRange }
-import ./totals { Millimetres }
 import ./workers
-
-// Prints each geological domain's length-weighted RQD, total length and run count, as CSV.
-data Options {
-  domains: cli.File,  // CSV with the columns hole, from_mm, to_mm, domain
-  // CSV with hole, run_from_mm, run_to_mm, piece_from_mm, piece_to_mm, and optionally piece_sound,
-  // break_below
-  logs: Logs,
-  workers: WorkerCount?,  // use at most N workers, instead of one for each core
-  unmarked: Bool,         // add the grade that each domain would get without the logs' marks
-  from: big.Nat?,         // grade only the core from this depth down, in whole millimetres
-  to: big.Nat?,           // grade only the core above this depth, in whole millimetres
-}
-  where to is not some(end) or end.compare(from else big.Nat.zero()) > 0,
-    "--to must be deeper than the range's start"
-
-type Logs = List<cli.File> where it.size > 0
-type WorkerCount = Int where it >= 1
-
-Options is cli.Cli {
-  domains as "DOMAINS",
-  logs as "LOG",
-  workers as "-w --workers N",
-  from as "--from MM",
-  to as "--to MM"
-}
-
-// The same command line, which only has to have a number after each option that takes one.
-data BareOptions { files: List<Text>, workers: Int?, unmarked: Bool, from: big.Nat?, to: big.Nat? }
-
-BareOptions is cli.Cli { files as "FILE", workers as "-w --workers" }
-
-fn read_options() -> Options {
-  cli.read<Options>("rqd", reject_repeats: true, prints_help: false) catch e {
-    // An option whose number was forgotten takes a file's name, and the files are counted before
-    // any number is read. So if there's such an option, fail with that mistake instead.
-    if e.reason is :too_few {
-      _ = cli.parse<BareOptions>("rqd", Env.args().map(word => word[..]))
-    }
-
-    fail e
-  }
-}
-
-fn Options.range(self) -> DepthRange {
-  // Any millimetre that a file can describe is in the range just if the command line asks for it.
-  claim every depth in 0..Int.max_value() {
-    (result.from <= depth < result.to)
-      == ((@from is not some(start) or start.value() <= depth)
-        and (@to is not some(end) or depth < end.value()))
-  }
-
-  var range = DepthRange {}
-  if @from is some(mm) { range.from = as_depth(mm) }
-  if @to is some(mm) { range.to = as_depth(mm) }
-  range
-}
-
-// No core lies below the deepest depth that a file can give, so any deeper one means the same.
-fn as_depth(mm: big.Nat) -> Millimetres { mm.to_integer().to_int() else Int.max_value() }
 
 // Reads a file, and puts its name on any mistake in it.
 fn read<T: Owned>(file: cli.File, parse: fn(Str) -> T fails Mistake) -> T {

@@ -8,8 +8,9 @@ fn wrong_usage(message: Str) -> CommandResult { refused(2, "{message} (see --hel
 
 const too_few = "too few arguments for DOMAINS LOG...: expected at least 2"
 
-test "the help gives the usage, and both ends of the range" {
-  expect rqd("--help", []).stdout.contains(each("usage", "--from MM", "--to MM"))
+test "the help gives the usage, what the command does, and both ends of the range" {
+  line = each("usage: rqd [options] DOMAINS LOG...\nPrints each", "--from MM", "--to MM")
+  expect rqd("--help", []).stdout.contains(line)
 }
 
 test "there has to be a log, and a worker" {
