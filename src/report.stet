@@ -1,9 +1,12 @@
-// Words the final totals.
+// Words the grades and the notes.
 import csv
 import ./domains { Domains }
 import ./logs { Hole }
 import ./names { Name }
 import ./totals { Totals }
+
+// All that's printed about a project.
+pub data Tallied { domains: List<Domain>, unlogged: Unlogged }
 
 pub data Domain { name: Name, totals: Totals }
 
@@ -62,18 +65,25 @@ pub fn grades(domains: [Domain], has_unmarked: Bool) -> Text {
   sheet.take_text()
 }
 
+// Returns the lines for standard error, in the order that they're printed in.
+pub fn Tallied.notes(self) -> List<Text> {
+  claim result == excess_notes(@domains) + unlogged_notes(@unlogged)
+
+  excess_notes(@domains) + unlogged_notes(@unlogged)
+}
+
 // Returns a line for each domain whose sound pieces are longer than all of its core.
-pub fn excess_notes(domains: [Domain]) -> List<Text> {
+fn excess_notes(domains: [Domain]) -> List<Text> {
   domains.filter(domain => domain.totals.excess() > 0).map(domain => {
     "{domain.name}: left out {domain.totals.excess()} mm of sound pieces, so that its grade isn't over 100%"
   })
 }
 
-// Returns none if every hole has a log.
-pub fn Unlogged.note(self) -> Text? {
-  claim (result is none) == @names.is_empty()
+// Returns one line for all the holes with no log, if there are any.
+fn unlogged_notes(holes: Unlogged) -> List<Text> {
+  claim result.size == if holes.names.is_empty() { 0 } else { 1 }
 
-  if @names.is_empty() { return none }
-  listed = @names.map(name => name.trimmed[..]).join(", ")
-  "no log for {@names.size} of {@hole_count} holes: {listed}"
+  if holes.names.is_empty() { return [] }
+  listed = holes.names.map(name => name.trimmed[..]).join(", ")
+  ["no log for {holes.names.size} of {holes.hole_count} holes: {listed}"]
 }
