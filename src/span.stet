@@ -51,8 +51,8 @@ pub fn put_in_order<T>(hole: Name, what: Str, edit items: [T], span: fn(T) -> Sp
 // not `to`. No span holds the default `to`, so by default the range takes in all the core.
 pub data DepthRange { from: Millimetres = 0, to: Millimetres = Int.max_value() }
 
-// Returns the part of the span that's in the range, or none if they share no millimetre.
-pub fn Span.part_in(self, range: DepthRange) -> Span? {
+// Returns none if the span has no millimetre in the range.
+pub fn Span.trimmed_to(self, range: DepthRange) -> Span? {
   from = max(@from, range.from)
   to = min(@to, range.to)
   if from < to { Span { from, to } } else { none }

@@ -102,7 +102,7 @@ pub fn Run.split(self, intervals: Intervals, range: DepthRange) -> Map<DomainId,
     end = min(interval.span.to, @span.to)
     stretch = Span { from: reached, to: end }
     proof only_the_overlap_counts(self, interval.span, stretch, range)
-    if stretch.part_in(range) is some(graded) {
+    if stretch.trimmed_to(range) is some(graded) {
       edit part = parts.get_or_insert(interval.domain, Part {})
       part.length += graded.length()
       part.sound_pieces += sound_pieces_in(@pieces, graded)

@@ -1,9 +1,10 @@
 // Processes several holes at once.
 import cores
+import ./counting { counted, counted_add_up, nothing_is_trimmed, countable_core }
 import ./domains { Domains }
 import ./ledger { Column, Ledger, gain, total_gain }
 import ./logs { Hole }
-import ./marks { LoggedRun, counted, joined, pieces_in, sound_core_in, without_marks }
+import ./marks { LoggedRun, joined, pieces_in, without_marks }
 import ./mistake { Mistake }
 import ./names { Name }
 import ./span { DepthRange, Span, are_apart, length_in_range }
@@ -53,7 +54,7 @@ fn has_all_core(tallied: [Totals], holes: [Hole], range: DepthRange) -> Bool {
 
   // Each domain's length fits in an Int, but their sum may not.
   tallied.sum(totals => i128(totals.length)) == holes.sum(
-    hole => hole.pieces_by_run.keys().sum(run => i128(run.part_in(range)?.length() else 0))
+    hole => hole.pieces_by_run.keys().sum(run => i128(run.trimmed_to(range)?.length() else 0))
   )
 }
 
@@ -83,9 +84,9 @@ fn process(domains: Domains, hole: Hole, range: DepthRange) {
   // than it has core there.
   claim if succeeds {
     hole.runs() returns logged
-      and total_gain(:sound_pieces) == sound_core_in(joined(pieces_in(logged)), range)
+      and total_gain(:sound_pieces) == countable_core(joined(pieces_in(logged)), range)
       and total_gain(:unmarked_pieces)
-        == sound_core_in(joined(without_marks(pieces_in(logged))), range)
+        == countable_core(joined(without_marks(pieces_in(logged))), range)
   }
 
   claim if succeeds { total_gain(:sound_pieces) <= cored_length(hole, range) }
@@ -100,7 +101,7 @@ fn process(domains: Domains, hole: Hole, range: DepthRange) {
   intervals = domains.by_hole.get(hole.name)
     else fail Mistake { message: "hole {hole.name} has no domain intervals" }
   logged_runs = hole.runs()
-  runs = marks.apply(logged_runs, range)
+  runs = counting.runs_to_grade(logged_runs, range)
   for done, run in runs {
     invariant every each in runs[..done] { is_covered(each.span, intervals) }
     invariant total_gain(:length)
@@ -120,7 +121,7 @@ fn process(domains: Domains, hole: Hole, range: DepthRange) {
   proof runs_add_up(logged_runs, runs, intervals, range)
   proof counted_add_up(joined(pieces_in(logged_runs)), range)
   proof counted_add_up(joined(without_marks(pieces_in(logged_runs))), range)
-  proof marks.sound_core_fits_its_hole(logged_runs, range)
+  proof counting.countable_core_fits_its_hole(logged_runs, range)
   prove logged_runs.map(run => run.span).sum(span => length_in_range(span, range))
     == cored_length(hole, range)
 }
@@ -226,7 +227,7 @@ pub proof fn ranges_that_meet_add_up(
   }
 
   claim every pieces: List<Span> {
-    sound_core_in(pieces, upper) + sound_core_in(pieces, lower) == sound_core_in(pieces, both)
+    countable_core(pieces, upper) + countable_core(pieces, lower) == countable_core(pieces, both)
   }
 }
 
@@ -246,20 +247,6 @@ pub proof fn a_wide_range_changes_nothing(
     nothing_is_trimmed(joined(pieces_in(runs)), range)
     nothing_is_trimmed(joined(without_marks(pieces_in(runs))), range)
   }
-}
-
-proof fn nothing_is_trimmed(pieces: [Span], range: DepthRange) {
-  require every piece in pieces { range.from <= piece.from and piece.to <= range.to }
-  claim counted(pieces, range) == counted(pieces, DepthRange {})
-  claim every part in counted(pieces, range) { range.from <= part.from and part.to <= range.to }
-
-  if pieces.size > 0 { nothing_is_trimmed(pieces[..pieces.size - 1], range) }
-}
-
-proof fn counted_add_up(pieces: [Span], range: DepthRange) {
-  claim sound_between(counted(pieces, range), range.from, range.to) == sound_core_in(pieces, range)
-
-  if pieces.size > 0 { counted_add_up(pieces[..pieces.size - 1], range) }
 }
 
 proof fn runs_add_up(logged: [LoggedRun], runs: [Run], intervals: [Interval], range: DepthRange) {

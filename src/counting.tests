@@ -1,3 +1,5 @@
+import ./marks { Break }
+
 fn piece(from: Int, to: Int, break_below: Break = :natural) -> Piece {
   Piece { span: Span { from, to }, break_below }
 }
@@ -8,7 +10,7 @@ fn run(from: Int, to: Int, take pieces: List<Piece>) -> LoggedRun {
 
 // Returns the pieces that each run is given.
 fn given(runs: [LoggedRun], range: DepthRange = DepthRange {}) -> List<Text> {
-  apply(runs, range).map(each => each.pieces.map(span => "{span}").join(" "))
+  runs_to_grade(runs, range).map(each => each.pieces.map(span => "{span}").join(" "))
 }
 
 test "a piece of 100 mm counts, and one of 99 doesn't" {
@@ -35,7 +37,7 @@ test "it's the upper piece's break that joins two" {
   expect given([run(0, 200, [piece(0, 100), piece(100, 200, :mechanical)])]) == ["0-100 100-200"]
 }
 
-test "a piece gives just its part in the range, and nothing if it only touches it" {
+test "a piece is trimmed to the range, and gives nothing if it only touches it" {
   runs = [run(1000, 2000, [piece(1350, 1450)])]
   expect given(runs, DepthRange { from: 1400, to: 1401 }) == ["1400-1401"]
   expect given(runs, DepthRange { from: 1399, to: 1400 }) == ["1399-1400"]
@@ -44,7 +46,7 @@ test "a piece gives just its part in the range, and nothing if it only touches i
   expect given(runs, each(DepthRange { from: 1450 }, DepthRange { to: 1350 })) == [""]
 }
 
-test "a joined piece's part in the range goes to the run that holds that part's midpoint" {
+test "a trimmed piece goes to the run that holds the midpoint of what's left" {
   runs = [run(0, 100, [piece(0, 100, :mechanical)]), run(100, 900, [piece(100, 900)])]
   expect given(runs, DepthRange { to: 199 }) == ["0-199", ""]
   expect given(runs, DepthRange { to: 200 }) == ["", "0-200"]
