@@ -2,8 +2,8 @@
 part proofs/counting
 
 import ./marks { LoggedRun, holds, joined, pieces_in, without_marks, Piece }
-import ./span { DepthRange, Span, are_in_order, length_in_range }
-import ./split { Run, sound_between }
+import ./span { DepthRange, Span, are_in_order, are_inside, length_in_range, total_length }
+import ./split { Run }
 
 const shortest_sound_piece = 100
 
@@ -17,6 +17,7 @@ pub fn runs_to_grade(logged: [LoggedRun], range: DepthRange) -> List<Run> {
   claim result.flat_map(run => run.pieces) == counted(joined(pieces_in(logged)), range)
   claim result.flat_map(run => run.unmarked_pieces)
     == counted(joined(without_marks(pieces_in(logged))), range)
+  claim every run in result { run.is_trimmed_to(range) }
 
   // So Run's guard never fails, and each piece is given to the run that holds its midpoint.
   claim never panics
@@ -30,6 +31,7 @@ pub fn runs_to_grade(logged: [LoggedRun], range: DepthRange) -> List<Run> {
   var runs = List<Run>(), first = 0
   for at, run in logged {
     invariant runs.map(each => each.span) == logged[..at].map(each => each.span)
+    invariant every each in runs { each.is_trimmed_to(range) }
     invariant 0 <= first <= pieces.size
     invariant first == 0
       or (at > 0 and pieces[first - 1].has_midpoint_above(logged[at - 1].span.to))
@@ -68,6 +70,8 @@ fn keep_and_trim(pieces: [Span], range: DepthRange) -> List<Span> {
 
 // Each piece of 100 mm or more that has a millimetre in the range, trimmed to it.
 pub spec fn counted(pieces: [Span], range: DepthRange) -> [Span] {
+  claim are_inside(result, range)
+
   pieces.flat_map(piece => if piece.to - piece.from >= 100 and length_in_range(piece, range) > 0 {
     [Span { from: max(piece.from, range.from), to: min(piece.to, range.to) }]
   } else {

@@ -64,6 +64,12 @@ pub spec fn length_in_range(span: Span, range: DepthRange) -> Int {
   max(min(span.to, range.to) - max(span.from, range.from), 0)
 }
 
+pub spec fn total_length(spans: [Span]) -> Int { spans.sum(span => span.to - span.from) }
+
+pub spec fn are_inside(spans: [Span], range: DepthRange) -> Bool {
+  every span in spans { range.from <= span.from and span.to <= range.to }
+}
+
 // Each one ends before the next starts, or just where it does.
 pub spec fn are_in_order(spans: [Span]) -> Bool {
   every i in 1..spans.size { spans[i - 1].to <= spans[i].from }

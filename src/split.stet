@@ -1,5 +1,7 @@
 // Splits a run among the domains that it touches.
-import ./span { DepthRange, Span, length_in_range }
+part proofs/split
+
+import ./span { DepthRange, Span, are_inside, length_in_range, total_length }
 import ./totals { Millimetres }
 
 // A domain's position in the project's list of domains.
@@ -33,20 +35,22 @@ pub data Part {
 // A stretch of a run that lies in no domain.
 pub data Gap { span: Span }
 
-// Returns a part for each domain that has some of the run in the range.
+// Returns a part for each domain that has some of the run in the range. The range only limits the
+// parts' lengths, since the pieces have been trimmed to it already.
 pub fn Run.split(self, intervals: Intervals, range: DepthRange) -> Map<DomainId, Part> {
+  proved require @is_trimmed_to(range)
+
   // No core is lost or counted twice, and nor is a sound piece.
   claim if succeeds {
     result.values().sum(part => part.length) == length_in_range(@span, range)
   }
 
   claim if succeeds {
-    result.values().sum(part => part.sound_pieces) == sound_between(@pieces, range.from, range.to)
+    result.values().sum(part => part.sound_pieces) == total_length(@pieces)
   }
 
   claim if succeeds {
-    result.values().sum(part => part.unmarked_pieces)
-      == sound_between(@unmarked_pieces, range.from, range.to)
+    result.values().sum(part => part.unmarked_pieces) == total_length(@unmarked_pieces)
   }
 
   // Each domain gets just what lies in it, and has no part if that's nothing.
@@ -73,9 +77,9 @@ pub fn Run.split(self, intervals: Intervals, range: DepthRange) -> Map<DomainId,
     invariant parts.values().sum(part => part.length)
       == max(min(reached, range.to) - max(@span.from, range.from), 0)
     invariant parts.values().sum(part => part.sound_pieces)
-      == sound_between(@pieces, range.from, min(reached, range.to))
+      == length_by_midpoint(@pieces, @span.from, reached)
     invariant parts.values().sum(part => part.unmarked_pieces)
-      == sound_between(@unmarked_pieces, range.from, min(reached, range.to))
+      == length_by_midpoint(@unmarked_pieces, @span.from, reached)
     invariant every domain: DomainId { has_its_share(parts, domain, self, intervals[..at], range) }
     invariant every domain, part in parts {
       part.length > 0 and intervals.any(each => each.domain == domain)
@@ -105,8 +109,8 @@ pub fn Run.split(self, intervals: Intervals, range: DepthRange) -> Map<DomainId,
     if stretch.trimmed_to(range) is some(graded) {
       edit part = parts.get_or_insert(interval.domain, Part {})
       part.length += graded.length()
-      part.sound_pieces += sound_pieces_in(@pieces, graded)
-      part.unmarked_pieces += sound_pieces_in(@unmarked_pieces, graded)
+      part.sound_pieces += add_up_pieces(@pieces, stretch)
+      part.unmarked_pieces += add_up_pieces(@unmarked_pieces, stretch)
     }
 
     reached = end
@@ -118,17 +122,17 @@ pub fn Run.split(self, intervals: Intervals, range: DepthRange) -> Map<DomainId,
   parts
 }
 
-// A piece goes whole to one side of a boundary, since that's not a break in the rock.
-fn sound_pieces_in(pieces: Pieces, interval: Span) -> Millimetres {
-  claim result == sound_between(pieces, interval.from, interval.to)
+// Adds up the pieces whose midpoints are in the stretch. Each goes whole to one side of a boundary,
+// since that's not a break in the rock.
+fn add_up_pieces(pieces: Pieces, stretch: Span) -> Millimetres {
+  claim result == length_by_midpoint(pieces, stretch.from, stretch.to)
 
-  first = pieces.partition_point(piece => piece.has_midpoint_above(interval.from))
-  end = pieces.partition_point(piece => piece.has_midpoint_above(interval.to))
+  first = pieces.partition_point(piece => piece.has_midpoint_above(stretch.from))
+  end = pieces.partition_point(piece => piece.has_midpoint_above(stretch.to))
   inside = pieces[first..end]
-  prove sound_between(pieces[..first], interval.from, interval.to) == 0
-  prove sound_between(pieces[end..], interval.from, interval.to) == 0
-  prove sound_between(inside, interval.from, interval.to)
-    == inside.sum(piece => piece.to - piece.from)
+  prove length_by_midpoint(pieces[..first], stretch.from, stretch.to) == 0
+  prove length_by_midpoint(pieces[end..], stretch.from, stretch.to) == 0
+  prove length_by_midpoint(inside, stretch.from, stretch.to) == total_length(inside)
   inside.sum(piece => piece.length())
 }
 
@@ -140,8 +144,8 @@ spec fn shared_in_range(a: Span, b: Span, range: DepthRange) -> Int {
   max(min(min(a.to, b.to), range.to) - max(max(a.from, b.from), range.from), 0)
 }
 
-// The length of the sound pieces whose midpoints are at `top` or below it, and above `bottom`.
-pub spec fn sound_between(pieces: [Span], top: Int, bottom: Int) -> Int {
+// The length of the pieces whose midpoints are at `top` or below it, and above `bottom`.
+spec fn length_by_midpoint(pieces: [Span], top: Int, bottom: Int) -> Int {
   pieces.sum(piece => if 2 * top <= piece.from + piece.to < 2 * bottom {
     piece.to - piece.from
   } else {
@@ -149,8 +153,8 @@ pub spec fn sound_between(pieces: [Span], top: Int, bottom: Int) -> Int {
   })
 }
 
-spec fn sound_in_range(pieces: [Span], interval: Span, range: DepthRange) -> Int {
-  sound_between(pieces, max(interval.from, range.from), min(interval.to, range.to))
+pub spec fn Run.is_trimmed_to(self, range: DepthRange) -> Bool {
+  are_inside(@pieces, range) and are_inside(@unmarked_pieces, range)
 }
 
 spec fn has_its_share(
@@ -161,9 +165,9 @@ spec fn has_its_share(
   range: DepthRange,
 ) -> Bool {
   part = parts.get(domain) else Part {}
-  part.length == length_in(domain, run.span, intervals, range)
-    and part.sound_pieces == sound_in(domain, run.pieces, intervals, range)
-    and part.unmarked_pieces == sound_in(domain, run.unmarked_pieces, intervals, range)
+  part.length == core_share(domain, run.span, intervals, range)
+    and part.sound_pieces == piece_share(domain, run.pieces, intervals)
+    and part.unmarked_pieces == piece_share(domain, run.unmarked_pieces, intervals)
 }
 
 spec fn is_in_a_domain(depth: Int, intervals: [Interval]) -> Bool {
@@ -175,7 +179,7 @@ pub spec fn is_covered(run: Span, intervals: [Interval]) -> Bool {
 }
 
 // How much of a run lies both in a domain and in the range.
-pub spec fn length_in(
+pub spec fn core_share(
   domain: DomainId,
   run: Span,
   intervals: [Interval],
@@ -188,65 +192,11 @@ pub spec fn length_in(
   })
 }
 
-// The length of the sound pieces whose midpoints lie both in a domain and in the range.
-pub spec fn sound_in(
-  domain: DomainId,
-  pieces: [Span],
-  intervals: [Interval],
-  range: DepthRange,
-) -> Int {
+// The length of the pieces whose midpoints lie in a domain.
+pub spec fn piece_share(domain: DomainId, pieces: [Span], intervals: [Interval]) -> Int {
   intervals.sum(each => if each.domain == domain {
-    sound_in_range(pieces, each.span, range)
+    length_by_midpoint(pieces, each.span.from, each.span.to)
   } else {
     0
   })
-}
-
-// What a domain has of several lists of pieces is what it has of them all together.
-pub proof fn shares_add_up(
-  runs: [Run],
-  pieces: fn(Run) -> List<Span>,
-  intervals: [Interval],
-  range: DepthRange,
-) {
-  claim every domain: DomainId {
-    runs.sum(run => sound_in(domain, pieces(run), intervals, range))
-      == sound_in(domain, runs.flat_map(pieces), intervals, range)
-  }
-
-  if runs.size > 0 {
-    shares_add_up(runs[..runs.size - 1], pieces, intervals, range)
-  }
-}
-
-// An interval's share of a run is all in the stretch that they have in common.
-proof fn only_the_overlap_counts(run: Run, interval: Span, stretch: Span, range: DepthRange) {
-  require stretch.from == max(interval.from, run.span.from),
-    stretch.to == min(interval.to, run.span.to)
-  claim shared_in_range(interval, run.span, range) == length_in_range(stretch, range)
-  claim sound_in_range(run.pieces, interval, range) == sound_in_range(run.pieces, stretch, range)
-  claim sound_in_range(run.unmarked_pieces, interval, range)
-    == sound_in_range(run.unmarked_pieces, stretch, range)
-  claim if length_in_range(stretch, range) == 0 {
-    sound_in_range(run.pieces, interval, range) == 0
-      and sound_in_range(run.unmarked_pieces, interval, range) == 0
-  }
-}
-
-// An interval that starts below a run has none of it, and nor do those after that one.
-proof fn ignores_those_below(run: Run, intervals: Intervals, at: Int, range: DepthRange) {
-  require 0 <= at < intervals.size, intervals[at].span.from >= run.span.to
-  claim every domain: DomainId {
-    length_in(domain, run.span, intervals, range)
-        == length_in(domain, run.span, intervals[..at], range)
-      and sound_in(domain, run.pieces, intervals, range)
-        == sound_in(domain, run.pieces, intervals[..at], range)
-      and sound_in(domain, run.unmarked_pieces, intervals, range)
-        == sound_in(domain, run.unmarked_pieces, intervals[..at], range)
-  }
-
-  prove every each in intervals[at..] {
-    sound_in_range(run.pieces, each.span, range) == 0
-      and sound_in_range(run.unmarked_pieces, each.span, range) == 0
-  }
 }

@@ -7,10 +7,8 @@ import ./logs { Hole }
 import ./marks { LoggedRun, joined, pieces_in, without_marks }
 import ./mistake { Mistake }
 import ./names { Name }
-import ./span { DepthRange, Span, are_apart, length_in_range }
-import ./split {
-  DomainId, Interval, Intervals, Run, is_covered, length_in, sound_between, sound_in,
-}
+import ./span { DepthRange, Span, are_apart, length_in_range, total_length }
+import ./split { DomainId, Interval, Intervals, Run, is_covered, core_share, piece_share }
 import ./totals { Totals }
 
 // Returns the totals in the range for each of `domains.names`. Each worker has a core, and takes
@@ -106,10 +104,9 @@ fn process(domains: Domains, hole: Hole, range: DepthRange) {
     invariant every each in runs[..done] { is_covered(each.span, intervals) }
     invariant total_gain(:length)
       == runs[..done].map(each => each.span).sum(span => length_in_range(span, range))
-    invariant total_gain(:sound_pieces)
-      == sound_between(runs[..done].flat_map(each => each.pieces), range.from, range.to)
+    invariant total_gain(:sound_pieces) == total_length(runs[..done].flat_map(each => each.pieces))
     invariant total_gain(:unmarked_pieces)
-      == sound_between(runs[..done].flat_map(each => each.unmarked_pieces), range.from, range.to)
+      == total_length(runs[..done].flat_map(each => each.unmarked_pieces))
     invariant every domain: DomainId, column: Column {
       gain(domain, column)
         == runs[..done].sum(each => owed_by_run(domain, column, each, intervals, range))
@@ -127,10 +124,12 @@ fn process(domains: Domains, hole: Hole, range: DepthRange) {
 }
 
 fn process_run(hole: Name, run: Run, intervals: Intervals, range: DepthRange) {
+  proved require run.is_trimmed_to(range)
+
   claim if succeeds {
     total_gain(:length) == length_in_range(run.span, range)
-      and total_gain(:sound_pieces) == sound_between(run.pieces, range.from, range.to)
-      and total_gain(:unmarked_pieces) == sound_between(run.unmarked_pieces, range.from, range.to)
+      and total_gain(:sound_pieces) == total_length(run.pieces)
+      and total_gain(:unmarked_pieces) == total_length(run.unmarked_pieces)
   }
 
   claim if succeeds {
@@ -184,12 +183,12 @@ spec fn owed_by_run(
   intervals: [Interval],
   range: DepthRange,
 ) -> Int {
-  length = length_in(domain, run.span, intervals, range)
+  length = core_share(domain, run.span, intervals, range)
   match column {
-    :sound_pieces => sound_in(domain, run.pieces, intervals, range)
+    :sound_pieces => piece_share(domain, run.pieces, intervals)
     :length => length
     :runs => if length > 0 { 1 } else { 0 }
-    :unmarked_pieces => sound_in(domain, run.unmarked_pieces, intervals, range)
+    :unmarked_pieces => piece_share(domain, run.unmarked_pieces, intervals)
   }
 }
 
@@ -201,11 +200,11 @@ spec fn owed_by_hole(
   range: DepthRange,
 ) -> Int {
   match column {
-    :sound_pieces => sound_in(domain, counted(joined(pieces_in(runs)), range), intervals, range)
-    :length => runs.sum(run => length_in(domain, run.span, intervals, range))
-    :runs => runs.count(run => length_in(domain, run.span, intervals, range) > 0)
+    :sound_pieces => piece_share(domain, counted(joined(pieces_in(runs)), range), intervals)
+    :length => runs.sum(run => core_share(domain, run.span, intervals, range))
+    :runs => runs.count(run => core_share(domain, run.span, intervals, range) > 0)
     :unmarked_pieces =>
-      sound_in(domain, counted(joined(without_marks(pieces_in(runs))), range), intervals, range)
+      piece_share(domain, counted(joined(without_marks(pieces_in(runs))), range), intervals)
   }
 }
 
@@ -258,9 +257,9 @@ proof fn runs_add_up(logged: [LoggedRun], runs: [Run], intervals: [Interval], ra
     runs.sum(run => owed_by_run(domain, column, run, intervals, range))
       == owed_by_hole(domain, column, logged, intervals, range)
   } by {
-    prove runs.sum(run => length_in(domain, run.span, intervals, range))
-      == runs.map(run => run.span).sum(span => length_in(domain, span, intervals, range))
-    split.shares_add_up(runs, run => run.pieces, intervals, range)
-    split.shares_add_up(runs, run => run.unmarked_pieces, intervals, range)
+    prove runs.sum(run => core_share(domain, run.span, intervals, range))
+      == runs.map(run => run.span).sum(span => core_share(domain, span, intervals, range))
+    split.shares_add_up(runs, run => run.pieces, intervals)
+    split.shares_add_up(runs, run => run.unmarked_pieces, intervals)
   }
 }

@@ -3,15 +3,14 @@
 part of counting
 
 pub proof fn nothing_is_trimmed(pieces: [Span], range: DepthRange) {
-  require every piece in pieces { range.from <= piece.from and piece.to <= range.to }
+  require are_inside(pieces, range)
   claim counted(pieces, range) == counted(pieces, DepthRange {})
-  claim every span in counted(pieces, range) { range.from <= span.from and span.to <= range.to }
 
   if pieces.size > 0 { nothing_is_trimmed(pieces[..pieces.size - 1], range) }
 }
 
 pub proof fn counted_add_up(pieces: [Span], range: DepthRange) {
-  claim sound_between(counted(pieces, range), range.from, range.to) == countable_core(pieces, range)
+  claim total_length(counted(pieces, range)) == countable_core(pieces, range)
 
   if pieces.size > 0 { counted_add_up(pieces[..pieces.size - 1], range) }
 }
