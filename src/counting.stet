@@ -4,6 +4,7 @@ part proofs/counting
 import ./marks { LoggedRun, holds, joined, pieces_in, without_marks, Piece }
 import ./span { DepthRange, Span, are_in_order, are_inside, length_in_range, total_length }
 import ./split { Run }
+import ./totals { PieceColumn }
 
 const shortest_sound_piece = 100
 
@@ -14,9 +15,10 @@ pub fn runs_to_grade(logged: [LoggedRun], range: DepthRange) -> List<Run> {
 
   // The runs stay as they are, and each piece that counts is given to exactly one of them.
   claim result.map(run => run.span) == logged.map(run => run.span)
-  claim result.flat_map(run => run.pieces) == counted(joined(pieces_in(logged)), range)
-  claim result.flat_map(run => run.unmarked_pieces)
-    == counted(joined(without_marks(pieces_in(logged))), range)
+  claim every column: PieceColumn {
+    result.flat_map(run => run.pieces_for(column)) == counted(joined_for(column, logged), range)
+  }
+
   claim every run in result { run.is_trimmed_to(range) }
 
   // So Run's guard never fails, and each piece is given to the run that holds its midpoint.
@@ -67,6 +69,11 @@ fn keep_and_trim(pieces: [Span], range: DepthRange) -> List<Span> {
 }
 
 // The claims' terms follow. They're written from README.md, and share nothing with the code above.
+
+// A hole's pieces as a column takes them, which is with their marks or without.
+pub spec fn joined_for(column: PieceColumn, runs: [LoggedRun]) -> [Span] {
+  joined(if column is :sound_pieces { pieces_in(runs) } else { without_marks(pieces_in(runs)) })
+}
 
 // Each piece of 100 mm or more that has a millimetre in the range, trimmed to it.
 pub spec fn counted(pieces: [Span], range: DepthRange) -> [Span] {

@@ -1,6 +1,6 @@
 // The domains' totals, which all the workers share.
-import ./split { DomainId, Part }
-import ./totals { Totals }
+import ./split { DomainId, Part, share }
+import ./totals { Column, Totals }
 
 // Provide it with `new`. Each domain has its own lock, so workers in different rock don't wait for
 // each other.
@@ -31,7 +31,7 @@ pub data TooLong {}
 pub fn new(domain_count: Size) -> List<Entry> {
   require domain_count > 0
   claim result.size == domain_count
-  claim every entry in result, column: Column { column.in_totals(entry.totals) == 0 }
+  claim every entry in result, column: Column { entry.totals.amount(column) == 0 }
 
   List.filled_by(domain_count, _ => Entry { totals: Totals.zero() })
 }
@@ -56,7 +56,7 @@ pub fn record(parts: Map<DomainId, Part>) {
 
   claim if succeeds {
     every column: Column {
-      total_gain(column) == parts.values().sum(part => column.in_part(part))
+      total_gain(column) == parts.values().sum(part => part.amount(column))
     }
   }
 
@@ -88,10 +88,10 @@ fn add(parts: Map<DomainId, Part>) {
     }
 
     invariant every column: Column {
-      updates.sum(update => column.in_totals(update.totals))
+      updates.sum(update => update.totals.amount(column))
           + total_gain(column)
-          + _rest.entry_list().sum(entry => column.in_part(entry.value))
-        == parts.values().sum(each => column.in_part(each))
+          + _rest.entry_list().sum(entry => entry.value.amount(column))
+        == parts.values().sum(each => each.amount(column))
     }
 
     totals = Ledger.get(domain)
@@ -108,15 +108,15 @@ fn add(parts: Map<DomainId, Part>) {
     }
 
     invariant every column: Column {
-      updates[at..].sum(each => column.in_totals(each.totals)) + total_gain(column)
-        == parts.values().sum(each => column.in_part(each))
+      updates[at..].sum(each => each.totals.amount(column)) + total_gain(column)
+        == parts.values().sum(each => each.amount(column))
     }
 
     // Without this, the search for the invariant on each domain's gain can run out of time.
     prove every domain: DomainId, column: Column {
       to_write(updates[at..], domain, column)
         == to_write(updates[at + 1..], domain, column)
-          + if update.domain == domain { column.in_totals(update.totals) } else { 0 }
+          + if update.domain == domain { update.totals.amount(column) } else { 0 }
     }
 
     Ledger.set(update.domain, update.totals)
@@ -134,41 +134,15 @@ pub fn snapshot(domain_count: Size) -> List<Totals> {
 
 // The claims' terms follow.
 
-// One of the numbers in a domain's totals.
-pub type Column = sound_pieces | length | runs | unmarked_pieces
-
-pub spec fn Column.in_totals(self, totals: Totals) -> Int {
-  match self {
-    :sound_pieces => totals.sound_pieces
-    :length => totals.length
-    :runs => totals.runs
-    :unmarked_pieces => totals.unmarked_pieces
-  }
-}
-
-// What one part of a run counts for.
-pub spec fn Column.in_part(self, part: Part) -> Int {
-  match self {
-    :sound_pieces => part.sound_pieces
-    :length => part.length
-    :runs => 1
-    :unmarked_pieces => part.unmarked_pieces
-  }
-}
-
-pub spec fn share(parts: Map<DomainId, Part>, domain: DomainId, column: Column) -> Int {
-  if parts.get(domain) is some(part) { column.in_part(part) } else { 0 }
-}
-
 // What a call has added to a domain, which is all that it wrote there less all that it read.
 pub spec fn gain(domain: Int, column: Column) -> Int {
   Ledger.set.calls.sum(call => if call.args.domain == domain {
-    column.in_totals(call.args.totals)
+    call.args.totals.amount(column)
   } else {
     0
   })
     - Ledger.get.calls.sum(call => if call.args.domain == domain and call.result is some(was) {
-      column.in_totals(was)
+      was.amount(column)
     } else {
       0
     })
@@ -176,17 +150,17 @@ pub spec fn gain(domain: Int, column: Column) -> Int {
 
 // The same for all the domains together.
 pub spec fn total_gain(column: Column) -> Int {
-  Ledger.set.calls.sum(call => column.in_totals(call.args.totals))
-    - Ledger.get.calls.sum(call => if call.result is some(was) { column.in_totals(was) } else { 0 })
+  Ledger.set.calls.sum(call => call.args.totals.amount(column))
+    - Ledger.get.calls.sum(call => if call.result is some(was) { was.amount(column) } else { 0 })
 }
 
 spec fn is_too_full(was: Totals, part: Part) -> Bool {
   any column: Column {
-    column != :unmarked_pieces and column.in_totals(was) + column.in_part(part) > Int.max_value()
+    column != :unmarked_pieces and was.amount(column) + part.amount(column) > Int.max_value()
   }
 }
 
 // What these updates will write to a domain.
 spec fn to_write(updates: [Update], domain: Int, column: Column) -> Int {
-  updates.sum(update => if update.domain == domain { column.in_totals(update.totals) } else { 0 })
+  updates.sum(update => if update.domain == domain { update.totals.amount(column) } else { 0 })
 }

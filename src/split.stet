@@ -2,7 +2,7 @@
 part proofs/split
 
 import ./span { DepthRange, Span, are_inside, length_in_range, total_length }
-import ./totals { Millimetres }
+import ./totals { Column, Millimetres, PieceColumn }
 
 // A domain's position in the project's list of domains.
 pub type DomainId = Size
@@ -46,17 +46,13 @@ pub fn Run.split(self, intervals: Intervals, range: DepthRange) -> Map<DomainId,
   }
 
   claim if succeeds {
-    result.values().sum(part => part.sound_pieces) == total_length(@pieces)
-  }
-
-  claim if succeeds {
-    result.values().sum(part => part.unmarked_pieces) == total_length(@unmarked_pieces)
+    every column: PieceColumn {
+      result.values().sum(part => part.amount(column)) == total_length(@pieces_for(column))
+    }
   }
 
   // Each domain gets just what lies in it, and has no part if that's nothing.
-  claim if succeeds {
-    every domain: DomainId { has_its_share(result, domain, self, intervals, range) }
-  }
+  claim if succeeds { has_each_share(result, self, intervals, range) }
 
   claim if succeeds {
     every domain, part in result {
@@ -76,11 +72,12 @@ pub fn Run.split(self, intervals: Intervals, range: DepthRange) -> Map<DomainId,
     invariant @span.from <= reached <= @span.to
     invariant parts.values().sum(part => part.length)
       == max(min(reached, range.to) - max(@span.from, range.from), 0)
-    invariant parts.values().sum(part => part.sound_pieces)
-      == length_by_midpoint(@pieces, @span.from, reached)
-    invariant parts.values().sum(part => part.unmarked_pieces)
-      == length_by_midpoint(@unmarked_pieces, @span.from, reached)
-    invariant every domain: DomainId { has_its_share(parts, domain, self, intervals[..at], range) }
+    invariant every column: PieceColumn {
+      parts.values().sum(part => part.amount(column))
+        == length_by_midpoint(@pieces_for(column), @span.from, reached)
+    }
+
+    invariant has_each_share(parts, self, intervals[..at], range)
     invariant every domain, part in parts {
       part.length > 0 and intervals.any(each => each.domain == domain)
     }
@@ -153,21 +150,53 @@ spec fn length_by_midpoint(pieces: [Span], top: Int, bottom: Int) -> Int {
   })
 }
 
-pub spec fn Run.is_trimmed_to(self, range: DepthRange) -> Bool {
-  are_inside(@pieces, range) and are_inside(@unmarked_pieces, range)
+pub spec fn Run.pieces_for(self, column: PieceColumn) -> [Span] {
+  if column is :sound_pieces { @pieces } else { @unmarked_pieces }
 }
 
-spec fn has_its_share(
+pub spec fn Run.is_trimmed_to(self, range: DepthRange) -> Bool {
+  every column: PieceColumn { are_inside(@pieces_for(column), range) }
+}
+
+// What one part of a run counts for.
+pub spec fn Part.amount(self, column: Column) -> Int {
+  match column {
+    :sound_pieces => @sound_pieces
+    :length => @length
+    :runs => 1
+    :unmarked_pieces => @unmarked_pieces
+  }
+}
+
+pub spec fn share(parts: Map<DomainId, Part>, domain: DomainId, column: Column) -> Int {
+  if parts.get(domain) is some(part) { part.amount(column) } else { 0 }
+}
+
+spec fn has_each_share(
   parts: Map<DomainId, Part>,
-  domain: DomainId,
   run: Run,
   intervals: [Interval],
   range: DepthRange,
 ) -> Bool {
-  part = parts.get(domain) else Part {}
-  part.length == core_share(domain, run.span, intervals, range)
-    and part.sound_pieces == piece_share(domain, run.pieces, intervals)
-    and part.unmarked_pieces == piece_share(domain, run.unmarked_pieces, intervals)
+  every domain: DomainId, column: Column {
+    share(parts, domain, column) == owed_by_run(domain, column, run, intervals, range)
+  }
+}
+
+// What a run should add to one of a domain's totals.
+pub spec fn owed_by_run(
+  domain: DomainId,
+  column: Column,
+  run: Run,
+  intervals: [Interval],
+  range: DepthRange,
+) -> Int {
+  length = core_share(domain, run.span, intervals, range)
+  match column {
+    :length => length
+    :runs => if length > 0 { 1 } else { 0 }
+    :sound_pieces | :unmarked_pieces => piece_share(domain, run.pieces_for(column), intervals)
+  }
 }
 
 spec fn is_in_a_domain(depth: Int, intervals: [Interval]) -> Bool {

@@ -122,3 +122,20 @@ pub fn Totals.unmarked_grade(self) -> Percent? {
 
   Totals { sound_pieces: Int(min(@unmarked_pieces, i128(@length))), length: @length }.grade()
 }
+
+// The claims' terms follow.
+
+// One of the numbers in a domain's totals. With it, a claim can say one thing about all of them.
+pub type Column = sound_pieces | length | runs | unmarked_pieces
+
+// Either of the two that add up pieces.
+pub type PieceColumn = Column where it is :sound_pieces | :unmarked_pieces
+
+pub spec fn Totals.amount(self, column: Column) -> Int {
+  match column {
+    :sound_pieces => @sound_pieces
+    :length => @length
+    :runs => @runs
+    :unmarked_pieces => @unmarked_pieces
+  }
+}

@@ -1,15 +1,17 @@
 // Processes several holes at once.
 import cores
-import ./counting { counted, counted_add_up, nothing_is_trimmed, countable_core }
+import ./counting { counted, counted_add_up, nothing_is_trimmed, countable_core, joined_for }
 import ./domains { Domains }
-import ./ledger { Column, Ledger, gain, total_gain }
+import ./ledger { Ledger, gain, total_gain }
 import ./logs { Hole }
 import ./marks { LoggedRun, joined, pieces_in, without_marks }
 import ./mistake { Mistake }
 import ./names { Name }
 import ./span { DepthRange, Span, are_apart, length_in_range, total_length }
-import ./split { DomainId, Interval, Intervals, Run, is_covered, core_share, piece_share }
-import ./totals { Totals }
+import ./split {
+  DomainId, Interval, Intervals, Run, is_covered, core_share, owed_by_run, piece_share,
+}
+import ./totals { Column, PieceColumn, Totals }
 
 // Returns the totals in the range for each of `domains.names`. Each worker has a core, and takes
 // the next hole as soon as it's free.
@@ -81,10 +83,9 @@ fn process(domains: Domains, hole: Hole, range: DepthRange) {
   // Between them they gain just the sound core that lies in the range, so a hole never gives more
   // than it has core there.
   claim if succeeds {
-    hole.runs() returns logged
-      and total_gain(:sound_pieces) == countable_core(joined(pieces_in(logged)), range)
-      and total_gain(:unmarked_pieces)
-        == countable_core(joined(without_marks(pieces_in(logged))), range)
+    hole.runs() returns logged and every column: PieceColumn {
+      total_gain(column) == countable_core(joined_for(column, logged), range)
+    }
   }
 
   claim if succeeds { total_gain(:sound_pieces) <= cored_length(hole, range) }
@@ -104,9 +105,10 @@ fn process(domains: Domains, hole: Hole, range: DepthRange) {
     invariant every each in runs[..done] { is_covered(each.span, intervals) }
     invariant total_gain(:length)
       == runs[..done].map(each => each.span).sum(span => length_in_range(span, range))
-    invariant total_gain(:sound_pieces) == total_length(runs[..done].flat_map(each => each.pieces))
-    invariant total_gain(:unmarked_pieces)
-      == total_length(runs[..done].flat_map(each => each.unmarked_pieces))
+    invariant every column: PieceColumn {
+      total_gain(column) == total_length(runs[..done].flat_map(each => each.pieces_for(column)))
+    }
+
     invariant every domain: DomainId, column: Column {
       gain(domain, column)
         == runs[..done].sum(each => owed_by_run(domain, column, each, intervals, range))
@@ -126,10 +128,9 @@ fn process(domains: Domains, hole: Hole, range: DepthRange) {
 fn process_run(hole: Name, run: Run, intervals: Intervals, range: DepthRange) {
   proved require run.is_trimmed_to(range)
 
+  claim if succeeds { total_gain(:length) == length_in_range(run.span, range) }
   claim if succeeds {
-    total_gain(:length) == length_in_range(run.span, range)
-      and total_gain(:sound_pieces) == total_length(run.pieces)
-      and total_gain(:unmarked_pieces) == total_length(run.unmarked_pieces)
+    every column: PieceColumn { total_gain(column) == total_length(run.pieces_for(column)) }
   }
 
   claim if succeeds {
@@ -175,23 +176,6 @@ spec fn is_consistent(hole: Hole, domains: Domains) -> Bool {
     }
 }
 
-// What a run should add to one of a domain's totals.
-spec fn owed_by_run(
-  domain: DomainId,
-  column: Column,
-  run: Run,
-  intervals: [Interval],
-  range: DepthRange,
-) -> Int {
-  length = core_share(domain, run.span, intervals, range)
-  match column {
-    :sound_pieces => piece_share(domain, run.pieces, intervals)
-    :length => length
-    :runs => if length > 0 { 1 } else { 0 }
-    :unmarked_pieces => piece_share(domain, run.unmarked_pieces, intervals)
-  }
-}
-
 spec fn owed_by_hole(
   domain: DomainId,
   column: Column,
@@ -200,11 +184,10 @@ spec fn owed_by_hole(
   range: DepthRange,
 ) -> Int {
   match column {
-    :sound_pieces => piece_share(domain, counted(joined(pieces_in(runs)), range), intervals)
     :length => runs.sum(run => core_share(domain, run.span, intervals, range))
     :runs => runs.count(run => core_share(domain, run.span, intervals, range) > 0)
-    :unmarked_pieces =>
-      piece_share(domain, counted(joined(without_marks(pieces_in(runs))), range), intervals)
+    :sound_pieces | :unmarked_pieces =>
+      piece_share(domain, counted(joined_for(column, runs), range), intervals)
   }
 }
 
@@ -250,16 +233,16 @@ pub proof fn a_wide_range_changes_nothing(
 
 proof fn runs_add_up(logged: [LoggedRun], runs: [Run], intervals: [Interval], range: DepthRange) {
   require runs.map(run => run.span) == logged.map(run => run.span)
-  require runs.flat_map(run => run.pieces) == counted(joined(pieces_in(logged)), range)
-  require runs.flat_map(run => run.unmarked_pieces)
-    == counted(joined(without_marks(pieces_in(logged))), range)
+  require every column: PieceColumn {
+    runs.flat_map(run => run.pieces_for(column)) == counted(joined_for(column, logged), range)
+  }
+
   claim every domain: DomainId, column: Column {
     runs.sum(run => owed_by_run(domain, column, run, intervals, range))
       == owed_by_hole(domain, column, logged, intervals, range)
   } by {
     prove runs.sum(run => core_share(domain, run.span, intervals, range))
       == runs.map(run => run.span).sum(span => core_share(domain, span, intervals, range))
-    split.shares_add_up(runs, run => run.pieces, intervals)
-    split.shares_add_up(runs, run => run.unmarked_pieces, intervals)
+    split.shares_add_up(runs, intervals)
   }
 }
