@@ -25,11 +25,8 @@ pub fn runs_to_grade(logged: [LoggedRun], range: DepthRange) -> List<Run> {
   claim never panics
 
   pieces = keep_and_trim(marks.join(logged.flat_map(run => run.pieces)), range)
-  proof marks.pieces_are_in_order(logged)
-  proof marks.joined_are_in_order(pieces_in(logged))
+  proof counted_follow_the_runs(logged, range)
   proof marks.unmarked_are_as_logged(pieces_in(logged))
-  proof counted_are_in_order(joined(pieces_in(logged)), range)
-  proof counted_are_cored(logged, range)
   var runs = List<Run>(), first = 0
   for at, run in logged {
     invariant runs.map(each => each.span) == logged[..at].map(each => each.span)

@@ -1,16 +1,15 @@
 // Processes several holes at once.
 import cores
-import ./counting { counted, counted_add_up, nothing_is_trimmed, countable_core, joined_for }
+import ./counting { countable_core, joined_for }
 import ./domains { Domains }
 import ./ledger { Ledger, gain, total_gain }
 import ./logs { Hole }
-import ./marks { LoggedRun, joined, pieces_in, without_marks }
+import ./marks { LoggedRun }
 import ./mistake { Mistake }
 import ./names { Name }
-import ./span { DepthRange, Span, are_apart, length_in_range, total_length }
-import ./split {
-  DomainId, Interval, Intervals, Run, is_covered, core_share, owed_by_run, piece_share,
-}
+import ./owed { cored_length, intervals_of, is_consistent, owed_by_hole }
+import ./span { DepthRange, length_in_range, total_length }
+import ./split { DomainId, Interval, Intervals, Run, is_covered, owed_by_run }
 import ./totals { Column, PieceColumn, Totals }
 
 // Returns the totals in the range for each of `domains.names`. Each worker has a core, and takes
@@ -74,20 +73,10 @@ fn process(domains: Domains, hole: Hole, range: DepthRange) {
   // The domains gain all of the hole's core in the range, and each gains just its own share.
   claim if succeeds { total_gain(:length) == cored_length(hole, range) }
   claim if succeeds {
-    hole.runs() returns logged and every domain: DomainId, column: Column {
-      gain(domain, column)
-        == owed_by_hole(domain, column, logged, intervals_of(hole, domains), range)
-    }
+    hole.runs() returns logged and has_added_hole(logged, intervals_of(hole, domains), range)
   }
 
-  // Between them they gain just the sound core that lies in the range, so a hole never gives more
-  // than it has core there.
-  claim if succeeds {
-    hole.runs() returns logged and every column: PieceColumn {
-      total_gain(column) == countable_core(joined_for(column, logged), range)
-    }
-  }
-
+  // A hole never gives more sound core than it has core in the range.
   claim if succeeds { total_gain(:sound_pieces) <= cored_length(hole, range) }
 
   // A hole that contradicts itself or the domains is refused, and any other only if it won't fit.
@@ -99,47 +88,21 @@ fn process(domains: Domains, hole: Hole, range: DepthRange) {
 
   intervals = domains.by_hole.get(hole.name)
     else fail Mistake { message: "hole {hole.name} has no domain intervals" }
-  logged_runs = hole.runs()
-  runs = counting.runs_to_grade(logged_runs, range)
+  logged = hole.runs()
+  runs = counting.runs_to_grade(logged, range)
   for done, run in runs {
-    invariant every each in runs[..done] { is_covered(each.span, intervals) }
-    invariant total_gain(:length)
-      == runs[..done].map(each => each.span).sum(span => length_in_range(span, range))
-    invariant every column: PieceColumn {
-      total_gain(column) == total_length(runs[..done].flat_map(each => each.pieces_for(column)))
-    }
-
-    invariant every domain: DomainId, column: Column {
-      gain(domain, column)
-        == runs[..done].sum(each => owed_by_run(domain, column, each, intervals, range))
-    }
+    invariant has_added_runs(runs[..done], intervals, range)
 
     process_run(hole.name, run, intervals, range)
   }
 
-  proof runs_add_up(logged_runs, runs, intervals, range)
-  proof counted_add_up(joined(pieces_in(logged_runs)), range)
-  proof counted_add_up(joined(without_marks(pieces_in(logged_runs))), range)
-  proof counting.countable_core_fits_its_hole(logged_runs, range)
-  prove logged_runs.map(run => run.span).sum(span => length_in_range(span, range))
-    == cored_length(hole, range)
+  proof owed.runs_add_up(hole, logged, runs, intervals, range)
+  proof counting.countable_core_fits_its_hole(logged, range)
 }
 
 fn process_run(hole: Name, run: Run, intervals: Intervals, range: DepthRange) {
   proved require run.is_trimmed_to(range)
-
-  claim if succeeds { total_gain(:length) == length_in_range(run.span, range) }
-  claim if succeeds {
-    every column: PieceColumn { total_gain(column) == total_length(run.pieces_for(column)) }
-  }
-
-  claim if succeeds {
-    every domain: DomainId, column: Column {
-      gain(domain, column) == owed_by_run(domain, column, run, intervals, range)
-    }
-  }
-
-  claim if succeeds { is_covered(run.span, intervals) }
+  claim if succeeds { has_added_runs([run], intervals, range) }
   claim if fails {
     not is_covered(run.span, intervals) or ledger.record failed _
   }
@@ -160,89 +123,26 @@ fn process_run(hole: Name, run: Run, intervals: Intervals, range: DepthRange) {
 
 // The claims' terms follow.
 
-spec fn cored_length(hole: Hole, range: DepthRange) -> Int {
-  hole.pieces_by_run.keys().sum(run => length_in_range(run, range))
-}
-
-spec fn intervals_of(hole: Hole, domains: Domains) -> [Interval] {
-  domains.by_hole.get(hole.name) else []
-}
-
-spec fn is_consistent(hole: Hole, domains: Domains) -> Bool {
-  domains.by_hole.get(hole.name) is some(intervals)
-    and are_apart(hole.pieces_by_run.keys())
-    and every run, pieces in hole.pieces_by_run {
-      are_apart(pieces.map(piece => piece.span)) and is_covered(run, intervals)
+// Each domain has gained what the hole owes it. Between them, they've gained just the hole's sound
+// core in the range.
+spec fn has_added_hole(logged: [LoggedRun], intervals: [Interval], range: DepthRange) -> Bool {
+  (every domain: DomainId, column: Column {
+    gain(domain, column) == owed_by_hole(domain, column, logged, intervals, range)
+  })
+    and every column: PieceColumn {
+      total_gain(column) == countable_core(joined_for(column, logged), range)
     }
 }
 
-spec fn owed_by_hole(
-  domain: DomainId,
-  column: Column,
-  runs: [LoggedRun],
-  intervals: [Interval],
-  range: DepthRange,
-) -> Int {
-  match column {
-    :length => runs.sum(run => core_share(domain, run.span, intervals, range))
-    :runs => runs.count(run => core_share(domain, run.span, intervals, range) > 0)
-    :sound_pieces | :unmarked_pieces =>
-      piece_share(domain, counted(joined_for(column, runs), range), intervals)
-  }
-}
-
-// Two ranges that meet lose none of a domain's core between them, and share none. The same goes for
-// sound core over all the domains together, since a piece may go to a different one in each.
-pub proof fn ranges_that_meet_add_up(
-  runs: [LoggedRun],
-  intervals: [Interval],
-  upper: DepthRange,
-  lower: DepthRange,
-) {
-  require upper.from <= upper.to, upper.to == lower.from, lower.from <= lower.to
-
-  spec both = DepthRange { from: upper.from, to: lower.to }
-  claim every domain: DomainId {
-    owed_by_hole(domain, :length, runs, intervals, upper)
-        + owed_by_hole(domain, :length, runs, intervals, lower)
-      == owed_by_hole(domain, :length, runs, intervals, both)
-  }
-
-  claim every pieces: List<Span> {
-    countable_core(pieces, upper) + countable_core(pieces, lower) == countable_core(pieces, both)
-  }
-}
-
-// A range that takes in all of a hole's core gives each domain what no range does.
-pub proof fn a_wide_range_changes_nothing(
-  runs: [LoggedRun],
-  intervals: [Interval],
-  range: DepthRange,
-) {
-  require every run in runs { range.from <= run.span.from and run.span.to <= range.to }
-  claim every domain: DomainId, column: Column {
-    owed_by_hole(domain, column, runs, intervals, range)
-      == owed_by_hole(domain, column, runs, intervals, DepthRange {})
-  } by {
-    cases column
-    marks.joined_stay_between(runs, range.from, range.to)
-    nothing_is_trimmed(joined(pieces_in(runs)), range)
-    nothing_is_trimmed(joined(without_marks(pieces_in(runs))), range)
-  }
-}
-
-proof fn runs_add_up(logged: [LoggedRun], runs: [Run], intervals: [Interval], range: DepthRange) {
-  require runs.map(run => run.span) == logged.map(run => run.span)
-  require every column: PieceColumn {
-    runs.flat_map(run => run.pieces_for(column)) == counted(joined_for(column, logged), range)
-  }
-
-  claim every domain: DomainId, column: Column {
-    runs.sum(run => owed_by_run(domain, column, run, intervals, range))
-      == owed_by_hole(domain, column, logged, intervals, range)
-  } by {
-    prove runs.sum(run => core_share(domain, run.span, intervals, range))
-      == runs.map(run => run.span).sum(span => core_share(domain, span, intervals, range))
-    split.shares_add_up(runs, intervals)
-  }
+// The runs lie in domains, and each domain has gained what they owe it. Between them, they've
+// gained just the runs' core in the range, and the runs' pieces.
+spec fn has_added_runs(runs: [Run], intervals: [Interval], range: DepthRange) -> Bool {
+  runs.all(run => is_covered(run.span, intervals))
+    and (every domain: DomainId, column: Column {
+      gain(domain, column) == runs.sum(run => owed_by_run(domain, column, run, intervals, range))
+    })
+    and total_gain(:length) == runs.map(run => run.span).sum(span => length_in_range(span, range))
+    and every column: PieceColumn {
+      total_gain(column) == total_length(runs.flat_map(run => run.pieces_for(column)))
+    }
 }

@@ -2,17 +2,43 @@
 // use.
 part of counting
 
-pub proof fn nothing_is_trimmed(pieces: [Span], range: DepthRange) {
+// A range that takes in all of a hole's runs trims none of its pieces.
+pub proof fn nothing_is_trimmed(runs: [LoggedRun], range: DepthRange) {
+  require every run in runs { range.from <= run.span.from and run.span.to <= range.to }
+  claim every column: PieceColumn {
+    counted(joined_for(column, runs), range) == counted(joined_for(column, runs), DepthRange {})
+  } by {
+    marks.joined_stay_between(runs, range.from, range.to)
+    those_inside_stay_whole(joined_for(column, runs), range)
+  }
+}
+
+proof fn those_inside_stay_whole(pieces: [Span], range: DepthRange) {
   require are_inside(pieces, range)
   claim counted(pieces, range) == counted(pieces, DepthRange {})
 
-  if pieces.size > 0 { nothing_is_trimmed(pieces[..pieces.size - 1], range) }
+  if pieces.size > 0 { those_inside_stay_whole(pieces[..pieces.size - 1], range) }
 }
 
+// The trimmed pieces hold just the core that can count.
 pub proof fn counted_add_up(pieces: [Span], range: DepthRange) {
   claim total_length(counted(pieces, range)) == countable_core(pieces, range)
 
   if pieces.size > 0 { counted_add_up(pieces[..pieces.size - 1], range) }
+}
+
+// The pieces that count can be dealt out to the runs from the top down, with none left over.
+proof fn counted_follow_the_runs(runs: [LoggedRun], range: DepthRange) {
+  require are_in_order(runs.map(run => run.span))
+  claim are_in_order(counted(joined(pieces_in(runs)), range))
+  claim every span in counted(joined(pieces_in(runs)), range) {
+    runs.any(run => holds(run.span, span.from + (span.to - span.from) / 2))
+  }
+
+  marks.pieces_are_in_order(runs)
+  marks.joined_are_in_order(pieces_in(runs))
+  counted_are_in_order(joined(pieces_in(runs)), range)
+  counted_are_cored(runs, range)
 }
 
 // A joined piece has no gap in it, so wherever it's trimmed, its midpoint is in one of the runs.
