@@ -88,7 +88,7 @@ pub spec fn countable_core(pieces: [Span], range: DepthRange) -> Int {
   pieces.sum(piece => if piece.to - piece.from >= 100 { length_in_range(piece, range) } else { 0 })
 }
 
-// The rules that no single call shows follow.
+// What follows is proved of those terms, and so of the code that matches them.
 
 // A hole never has more sound core in a range than it has core there.
 pub proof fn countable_core_fits_its_hole(runs: [LoggedRun], range: DepthRange) {

@@ -42,7 +42,7 @@ pub spec fn owed_by_hole(
   }
 }
 
-// The rules that no single call shows follow.
+// What follows is proved of those terms, and so of the code that matches them.
 
 // Two ranges that meet lose none of a domain's core between them, and share none. The same goes for
 // sound core over all the domains together, since a piece may go to a different one in each.

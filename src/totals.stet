@@ -1,4 +1,5 @@
 // What is added up for a domain, and the grade that follows from it.
+part proofs/totals
 
 pub type Millimetres = Int where it >= 0
 pub type Percent = Decimal(1)
@@ -64,37 +65,6 @@ pub fn Totals.plus(self, other: Totals) -> Totals? {
   Totals { sound_pieces, length, runs, unmarked_pieces: @unmarked_pieces + other.unmarked_pieces }
 }
 
-// Workers add runs in any order, and it makes no difference, even to whether the sum fits.
-pub proof fn order_is_ignored(start: Totals, runs: [Totals], reordered: [Totals]) {
-  require is_permutation(runs, reordered)
-  claim added_in_turn(start, runs) == added_in_turn(start, reordered)
-
-  adding_is_exact(start, runs)
-  adding_is_exact(start, reordered)
-}
-
-// However many runs are added, the totals are their sums, unless one of those doesn't fit.
-pub proof fn adding_is_exact(start: Totals, runs: [Totals]) {
-  spec pieces = start.sound_pieces + runs.sum(run => run.sound_pieces)
-  spec length = start.length + runs.sum(run => run.length)
-  spec count = start.runs + runs.sum(run => run.runs)
-  spec unmarked = start.unmarked_pieces + runs.sum(run => run.unmarked_pieces)
-  claim (added_in_turn(start, runs) is none) == (max(pieces, max(length, count)) > Int.max_value())
-  claim if added_in_turn(start, runs) is some(sum) {
-    sum.sound_pieces == pieces
-      and sum.length == length
-      and sum.runs == count
-      and sum.unmarked_pieces == unmarked
-  }
-
-  if runs.size > 0 { adding_is_exact(start, runs[..runs.size - 1]) }
-}
-
-spec fn added_in_turn(start: Totals, runs: [Totals]) -> Totals? {
-  last = runs.last() else return start
-  added_in_turn(start, runs[..runs.size - 1])?.plus(last)
-}
-
 // Returns the RQD, with a half rounded up, or none for a domain that has no core. Dividing the sums
 // weights each run by its length.
 pub fn Totals.grade(self) -> Percent? {
@@ -138,4 +108,20 @@ pub spec fn Totals.amount(self, column: Column) -> Int {
     :runs => @runs
     :unmarked_pieces => @unmarked_pieces
   }
+}
+
+spec fn added_in_turn(start: Totals, runs: [Totals]) -> Totals? {
+  last = runs.last() else return start
+  added_in_turn(start, runs[..runs.size - 1])?.plus(last)
+}
+
+// What follows is proved of those terms, and so of the code that matches them.
+
+// Workers add runs in any order, and it makes no difference, even to whether the sum fits.
+pub proof fn order_is_ignored(start: Totals, runs: [Totals], reordered: [Totals]) {
+  require is_permutation(runs, reordered)
+  claim added_in_turn(start, runs) == added_in_turn(start, reordered)
+
+  adding_is_exact(start, runs)
+  adding_is_exact(start, reordered)
 }
