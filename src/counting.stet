@@ -1,7 +1,7 @@
 // Which of a hole's pieces count, and for which run. Only here is a piece trimmed to the range.
 part proofs/counting
 
-import ./marks { LoggedRun, holds, joined, pieces_in, without_marks, Piece }
+import ./marks { LoggedRun, Piece, holds, joined, pieces_in, without_marks }
 import ./span { DepthRange, Span, are_in_order, are_inside, length_in_range, total_length }
 import ./split { Run }
 import ./totals { PieceColumn }
@@ -88,7 +88,7 @@ pub spec fn countable_core(pieces: [Span], range: DepthRange) -> Int {
   pieces.sum(piece => if piece.to - piece.from >= 100 { length_in_range(piece, range) } else { 0 })
 }
 
-// What follows is proved of those terms, and so of the code that matches them.
+// The rules below are proved about those terms.
 
 // A hole never has more sound core in a range than it has core there.
 pub proof fn countable_core_fits_its_hole(runs: [LoggedRun], range: DepthRange) {

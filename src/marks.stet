@@ -66,7 +66,7 @@ pub spec fn joined(pieces: [Piece]) -> [Span] {
 
 pub spec fn holds(span: Span, depth: Int) -> Bool { span.from <= depth < span.to }
 
-// What follows is proved of those terms, and so of the code that matches them.
+// The rules below are proved about those terms.
 
 // Cutting a piece in two at a mechanical break leaves the same pieces to be graded.
 pub proof fn a_cut_changes_nothing(

@@ -42,7 +42,7 @@ pub spec fn owed_by_hole(
   }
 }
 
-// What follows is proved of those terms, and so of the code that matches them.
+// The rules below are proved about those terms.
 
 // Two ranges that meet lose none of a domain's core between them, and share none. The same goes for
 // sound core over all the domains together, since a piece may go to a different one in each.

@@ -115,7 +115,7 @@ spec fn added_in_turn(start: Totals, runs: [Totals]) -> Totals? {
   added_in_turn(start, runs[..runs.size - 1])?.plus(last)
 }
 
-// What follows is proved of those terms, and so of the code that matches them.
+// The rules below are proved about those terms.
 
 // Workers add runs in any order, and it makes no difference, even to whether the sum fits.
 pub proof fn order_is_ignored(start: Totals, runs: [Totals], reordered: [Totals]) {

@@ -1,6 +1,7 @@
 // The steps from what each run owes to what its hole does.
 part of owed
 
+// The runs that runs_to_grade returns owe, between them, just what their hole does.
 pub proof fn runs_add_up(
   hole: Hole,
   logged: [LoggedRun],
@@ -27,8 +28,6 @@ pub proof fn runs_add_up(
     runs.sum(run => owed_by_run(domain, column, run, intervals, range))
       == owed_by_hole(domain, column, logged, intervals, range)
   } by {
-    prove runs.sum(run => core_share(domain, run.span, intervals, range))
-      == runs.map(run => run.span).sum(span => core_share(domain, span, intervals, range))
     split.shares_add_up(runs, intervals)
   }
 }
